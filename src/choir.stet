@@ -1,0 +1,137 @@
+// Twelve singers, and how they cover for each other.
+import arrays
+import ./chord { Chord, Pitch, Seat, seats, singer_count }
+import ./singer { Capacity, Singer, Voice }
+
+pub data Member { name: Str, capacity: Capacity }
+
+// Their lungs differ, so that they don't all need to breathe at the same rate.
+pub const members: [Member; singer_count] = [
+  Member { name: "Ada", capacity: 1100 },
+  Member { name: "Bea", capacity: 1000 },
+  Member { name: "Cleo", capacity: 1200 },
+  Member { name: "Dara", capacity: 1200 },
+  Member { name: "Esme", capacity: 1300 },
+  Member { name: "Fay", capacity: 1100 },
+  Member { name: "Gil", capacity: 1100 },
+  Member { name: "Hugo", capacity: 1300 },
+  Member { name: "Ivo", capacity: 1200 },
+  Member { name: "Jon", capacity: 1300 },
+  Member { name: "Kofi", capacity: 1200 },
+  Member { name: "Lev", capacity: 1400 },
+]
+
+pub type Choir { pub readonly singers: [Singer; singer_count] }
+
+// One tick of a performance: what was asked for, and what each singer did.
+pub data Sample { chord: Chord, voices: [Voice; singer_count] }
+
+pub fn Sample.volume(self) -> Int { @voices.sum(voice => voice.volume()) }
+
+pub fn Sample.note_volume(self, note: Pitch) -> Int {
+  seats.sum(seat => if @chord.notes[seat] == note { @voices[seat].volume() } else { 0 })
+}
+
+pub fn Choir.new() -> Choir {
+  Choir { singers: arrays.map(members, member => Singer.new(member.capacity)) }
+}
+
+pub fn Choir.cue(edit self, seat: Seat) {
+  claim every other in 0..singer_count {
+    @singers[other].air == (old @singers)[other].air
+      and if other != seat or not (old @singers)[other].is_singing() {
+        @singers[other] == (old @singers)[other]
+      }
+  }
+
+  @singers[seat].cue()
+}
+
+// How many of a note's singers are neither breathing nor gasping.
+fn Choir.holding(self, chord: Chord, note: Pitch) -> Size {
+  seats.count(seat => chord.notes[seat] == note and @singers[seat].is_singing())
+}
+
+// The sound that's missing from a note is split evenly among those who still hold it. Whatever
+// doesn't divide into whole units goes unsung.
+fn Choir.share_of_gap(self, chord: Chord, note: Pitch) -> Size {
+  claim @holding(chord, note) * (chord.level + result) <= chord.singers_on(note) * chord.level
+  claim if result > 0 {
+    any seat in seats {
+      chord.notes[seat] == note and not @singers[seat].is_singing()
+    }
+  }
+
+  holding = @holding(chord, note)
+  away = chord.singers_on(note) - holding
+  if holding == 0 { 0 } else { away * chord.level / holding }
+}
+
+// Sings one tick.
+pub fn Choir.sing(edit self, chord: Chord) -> Sample {
+  claim result.chord == chord
+
+  // A note sounds just while someone who is assigned to it has air and is singing.
+  claim every note: Pitch {
+    (result.note_volume(note) > 0) == any seat in 0..singer_count {
+      chord.notes[seat] == note
+        and (old @singers)[seat].air > 0
+        and (old @singers)[seat].is_singing()
+    }
+  }
+
+  // Nobody sings above the written level unless there's a gap on their own note.
+  claim every seat in 0..singer_count {
+    if result.voices[seat].volume() > chord.level {
+      any other in seats {
+        chord.notes[other] == chord.notes[seat] and not (old @singers)[other].is_singing()
+      }
+    }
+  }
+
+  // Singers spend exactly what they sing, and those who are away make no sound.
+  claim every seat in 0..singer_count {
+    if (old @singers)[seat].is_singing() {
+      @singers[seat].air == (old @singers)[seat].air - result.voices[seat].volume()
+    } else {
+      result.voices[seat].volume() == 0
+    }
+  }
+
+  // Covering never makes a note louder than it's written.
+  claim every note: Pitch {
+    result.note_volume(note) <= chord.level * chord.singers_on(note)
+  }
+
+  spec before = self
+  shares = arrays.map(chord.notes, note => @share_of_gap(chord, note))
+  var voices = [Voice.breathed; singer_count]
+  for seat in 0..singer_count {
+    voices[seat] = @singers[seat].advance(chord.level, shares[seat])
+  }
+
+  sample = Sample { chord, voices }
+  prove every note: Pitch {
+    sample.note_volume(note) <= chord.level * chord.singers_on(note)
+  } by {
+    adds_up(before, sample, note, chord.level + before.share_of_gap(chord, note), seats)
+  }
+
+  sample
+}
+
+// If nobody who holds a note sings above `limit`, the note has at most that much from each.
+proof fn adds_up(choir: Choir, sample: Sample, note: Pitch, limit: Int, among: [Seat]) {
+  require every seat in 0..singer_count {
+    if sample.chord.notes[seat] == note {
+      sample.voices[seat].volume() <= if choir.singers[seat].is_singing() { limit } else { 0 }
+    }
+  }
+
+  spec notes = sample.chord.notes
+  spec sung = among.sum(seat => if notes[seat] == note { sample.voices[seat].volume() } else { 0 })
+  spec holding = among.count(seat => notes[seat] == note and choir.singers[seat].is_singing())
+  claim sung <= limit * holding
+
+  if among.size > 0 { adds_up(choir, sample, note, limit, among[..among.size - 1]) }
+}
