@@ -1,0 +1,73 @@
+// All that has been sung, and where it went wrong.
+import ./choir { Sample }
+import ./fault { Fault, faults_in }
+
+// A fault that lasted from tick `start` until just before tick `end`.
+pub data Incident { fault: Fault, start: Size, end: Size }
+
+pub fn Incident.covers(self, tick: Int) -> Bool { @start <= tick < @end }
+
+spec fn is_marked(incidents: [Incident], fault: Fault, tick: Int) -> Bool {
+  any incident in incidents { incident.fault == fault and incident.covers(tick) }
+}
+
+// There's a sample for each tick. The incidents are in the order that they began.
+pub type Recording {
+  pub readonly samples: List<Sample> = [],
+  pub readonly incidents: List<Incident> = [],
+}
+  // Every fault is marked, and nothing else is.
+  claim every tick: Int {
+    every fault: Fault {
+      is_marked(@incidents, fault, tick)
+        == (0 <= tick < @samples.size and fault.is_in(@samples[tick]))
+    }
+  }
+
+pub fn Recording.new() -> Recording { Recording {} }
+
+pub fn Recording.add(edit self, sample: Sample) {
+  claim @samples == old @samples + [sample]
+
+  mark_all(edit @incidents, faults_in(sample), @samples.size)
+  @samples.push(sample)
+}
+
+fn mark_all(edit incidents: List<Incident>, faults: [Fault], now: Size) {
+  claim every tick: Int {
+    every other: Fault {
+      is_marked(incidents, other, tick)
+        == (is_marked(old incidents, other, tick) or (tick == now and faults.has(other)))
+    }
+  }
+
+  for done, fault in faults {
+    invariant every tick: Int {
+      every other: Fault {
+        is_marked(incidents, other, tick)
+          == (is_marked(old incidents, other, tick) or (tick == now and faults[..done].has(other)))
+      }
+    }
+
+    mark(edit incidents, fault, now)
+  }
+}
+
+// A fault that carries on from the last tick is part of the same incident.
+fn mark(edit incidents: List<Incident>, fault: Fault, now: Size) {
+  claim every tick: Int {
+    every other: Fault {
+      is_marked(incidents, other, tick)
+        == (is_marked(old incidents, other, tick) or (tick == now and other == fault))
+    }
+  }
+
+  ongoing = incidents.find_last_where(
+    incident => incident.fault == fault and incident.start < incident.end == now
+  )
+  if ongoing is some(at) {
+    incidents[at].end = now + 1
+  } else {
+    incidents.push(Incident { fault, start: now, end: now + 1 })
+  }
+}
