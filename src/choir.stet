@@ -1,7 +1,7 @@
 // Twelve singers, and how they cover for each other.
 import arrays
 import ./chord { Chord, Pitch, Seat, seats, singer_count }
-import ./singer { Capacity, Singer, Voice }
+import ./singer { Capacity, Effort, Singer, Voice }
 
 pub data Member { name: Str, capacity: Capacity }
 
@@ -28,8 +28,10 @@ pub data Sample { chord: Chord, voices: [Voice; singer_count] }
 
 pub fn Sample.volume(self) -> Int { @voices.sum(voice => voice.volume()) }
 
-pub fn Sample.note_volume(self, note: Pitch) -> Int {
-  seats.sum(seat => if @chord.notes[seat] == note { @voices[seat].volume() } else { 0 })
+pub fn Sample.note_volume(self, note: Pitch) -> Int { seats.sum(seat => @volume_on(note, seat)) }
+
+fn Sample.volume_on(self, note: Pitch, seat: Seat) -> Effort {
+  if @chord.notes[seat] == note { @voices[seat].volume() } else { 0 }
 }
 
 pub fn Choir.new() -> Choir {
@@ -47,24 +49,34 @@ pub fn Choir.cue(edit self, seat: Seat) {
   @singers[seat].cue()
 }
 
-// How many of a note's singers are neither breathing nor gasping.
-fn Choir.holding(self, chord: Chord, note: Pitch) -> Size {
-  seats.count(seat => chord.notes[seat] == note and @singers[seat].is_singing())
+// How many of these singers are on the note, and neither breathing nor gasping.
+fn Choir.holding(self, chord: Chord, note: Pitch, among: [Seat]) -> Size {
+  among.count(seat => chord.notes[seat] == note and @singers[seat].is_singing())
 }
 
-// The sound that's missing from a note is split evenly among those who still hold it. Whatever
-// doesn't divide into whole units goes unsung.
-fn Choir.share_of_gap(self, chord: Chord, note: Pitch) -> Size {
-  claim @holding(chord, note) * (chord.level + result) <= chord.singers_on(note) * chord.level
-  claim if result > 0 {
+// Everyone who holds a note adds `even` units, and the first `left_over` of them add one more.
+data Split { even: Size, left_over: Size }
+
+// Splits the sound that's missing from a note among those who still hold it.
+fn Choir.split_gap(self, chord: Chord, note: Pitch) -> Split {
+  claim @holding(chord, note, seats) * (chord.level + result.even) + result.left_over
+    <= chord.singers_on(note) * chord.level
+  claim if result.even + result.left_over > 0 {
     any seat in seats {
       chord.notes[seat] == note and not @singers[seat].is_singing()
     }
   }
 
-  holding = @holding(chord, note)
-  away = chord.singers_on(note) - holding
-  if holding == 0 { 0 } else { away * chord.level / holding }
+  holding = @holding(chord, note, seats)
+  if holding == 0 { return Split { even: 0, left_over: 0 } }
+  gap = (chord.singers_on(note) - holding) * chord.level
+  Split { even: gap / holding, left_over: gap % holding }
+}
+
+fn Choir.share_of_gap(self, chord: Chord, seat: Seat) -> Size {
+  note = chord.notes[seat]
+  split = @split_gap(chord, note)
+  if @holding(chord, note, seats[..seat]) < split.left_over { split.even + 1 } else { split.even }
 }
 
 // Sings one tick.
@@ -104,7 +116,7 @@ pub fn Choir.sing(edit self, chord: Chord) -> Sample {
   }
 
   spec before = self
-  shares = arrays.map(chord.notes, note => @share_of_gap(chord, note))
+  shares = arrays.map(seats, seat => @share_of_gap(chord, seat))
   var voices = [Voice.breathed; singer_count]
   for seat in 0..singer_count {
     voices[seat] = @singers[seat].advance(chord.level, shares[seat])
@@ -114,24 +126,26 @@ pub fn Choir.sing(edit self, chord: Chord) -> Sample {
   prove every note: Pitch {
     sample.note_volume(note) <= chord.level * chord.singers_on(note)
   } by {
-    adds_up(before, sample, note, chord.level + before.share_of_gap(chord, note), seats)
+    adds_up(before, sample, note, before.split_gap(chord, note), singer_count)
   }
 
   sample
 }
 
-// If nobody who holds a note sings above `limit`, the note has at most that much from each.
-proof fn adds_up(choir: Choir, sample: Sample, note: Pitch, limit: Int, among: [Seat]) {
+// If nobody sings more than their share, the first `count` seats add up to no more than theirs.
+proof fn adds_up(choir: Choir, sample: Sample, note: Pitch, split: Split, count: Size) {
+  spec chord = sample.chord
+
+  require count <= singer_count
   require every seat in 0..singer_count {
-    if sample.chord.notes[seat] == note {
-      sample.voices[seat].volume() <= if choir.singers[seat].is_singing() { limit } else { 0 }
-    }
+    odd_unit = if choir.holding(chord, note, seats[..seat]) < split.left_over { 1 } else { 0 }
+    limit = if choir.singers[seat].is_singing() { chord.level + split.even + odd_unit } else { 0 }
+    chord.notes[seat] != note or sample.voices[seat].volume() <= limit
   }
 
-  spec notes = sample.chord.notes
-  spec sung = among.sum(seat => if notes[seat] == note { sample.voices[seat].volume() } else { 0 })
-  spec holding = among.count(seat => notes[seat] == note and choir.singers[seat].is_singing())
-  claim sung <= limit * holding
+  spec holding = choir.holding(chord, note, seats[..count])
+  spec sung = seats[..count].sum(seat => sample.volume_on(note, seat))
+  claim sung <= holding * (chord.level + split.even) + min(holding, split.left_over)
 
-  if among.size > 0 { adds_up(choir, sample, note, limit, among[..among.size - 1]) }
+  if count > 0 { adds_up(choir, sample, note, split, count - 1) }
 }

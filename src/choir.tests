@@ -49,9 +49,15 @@ test "nobody can cover a solo" {
   expect sample.note_volume(:g5) == 0 and sample.volume() == 88
 }
 
-test "a gap that doesn't divide evenly is rounded down" {
+test "a gap that doesn't divide evenly is still filled, in whole units" {
   var choir = after_cueing([0])
-  expect choir.settle(Chord { notes: four_parts, level: 7 }).efforts()[..3] == [0, 10, 10]
+  expect choir.settle(Chord { notes: four_parts, level: 7 }).efforts()[..3] == [0, 11, 10]
+}
+
+test "a gap is filled even if it's less than a unit each" {
+  var choir = after_cueing([1])
+  sample = choir.settle(Chord { notes: [Pitch.c4; 12], level: 4 })
+  expect sample.efforts() == [5, 0, 5, 5, 5, 4, 4, 4, 4, 4, 4, 4]
 }
 
 test "there's silence if everyone breathes together" {

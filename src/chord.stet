@@ -45,3 +45,5 @@ pub data Chord { notes: [Pitch; singer_count], level: Level }
 pub fn Chord.volume(self) -> Int { @level * singer_count }
 
 pub fn Chord.singers_on(self, note: Pitch) -> Int { seats.count(seat => @notes[seat] == note) }
+
+pub fn Chord.is_solo(self, seat: Seat) -> Bool { @singers_on(@notes[seat]) == 1 }

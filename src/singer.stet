@@ -1,7 +1,7 @@
 // One singer's lungs. Time passes in ticks, and singing for a tick with an effort of n makes n
 // units of sound and spends n units of air.
 
-pub const max_effort = 18
+pub const max_effort = 20
 pub const breath_ticks = 12
 pub const gasp_ticks = 24
 

@@ -51,7 +51,7 @@ test "a cue with one unit left is in time" {
 test "covering builds up to the share, to double the level or to the voice's limit" {
   expect efforts(5, level: 6, share: 3) == [7, 8, 9, 9, 9]
   expect efforts(6, level: 4, share: 8) == [5, 6, 7, 8, 8, 8]
-  expect efforts(6, level: 14, share: 7) == [15, 16, 17, 18, 18, 18]
+  expect efforts(8, level: 14, share: 7) == [15, 16, 17, 18, 19, 20, 20, 20]
 }
 
 test "covering stops as soon as the gap closes" {

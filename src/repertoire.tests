@@ -1,0 +1,37 @@
+import ./chord { Seat }
+import ./conductor
+import ./performance { Performance }
+import ./recording { Incident }
+
+fn incidents_in(piece: Piece, player: fn(Performance) -> Seat?) -> List<Incident> {
+  var performance = Performance.new(piece.score())
+  while not performance.is_over() {
+    if player(performance) is some(seat) { performance.cue(seat) }
+    performance.advance()
+  }
+
+  performance.recording.incidents
+}
+
+test "every piece can be sung without a fault" {
+  expect incidents_in(each(Piece.all), conductor.next_cue) == []
+}
+
+test "no piece sings itself" { expect incidents_in(each(Piece.all), _ => none).size >= 8 }
+
+test "the pieces with solos can't be won by going round the choir without reading the score" {
+  order: [Seat; 12] = [0, 3, 6, 9, 1, 4, 7, 10, 2, 5, 8, 11]
+  piece = each(Piece.thin_air, Piece.endless_chord)
+  period = each(3..12)
+  incidents = incidents_in(piece, performance => {
+    if performance.now() % period == 0 { order[performance.now() / period % 12] } else { none }
+  })
+
+  expect incidents.any(incident => incident.fault is :hole(_))
+}
+
+test "notes run from high to low, so those who share one are neighbors" {
+  for chord in each(Piece.all).score().chords {
+    for seat in 1..12 { expect Int(chord.notes[seat - 1]) >= Int(chord.notes[seat]) }
+  }
+}
