@@ -1,0 +1,94 @@
+// The right of the stage: each singer's line of the score, which scrolls toward them.
+import extra/tui { Frame, Style }
+import ./chord { Chord, Seat, seats, singer_count }
+import ./paint
+import ./performance { Performance }
+import ./roster
+import ./singer { Singer }
+
+// This divides a beat, so every change of notes falls on the edge of a column.
+pub const ticks_per_column = 2
+
+// The column that's being sung.
+pub const now_column = 36
+
+const note_column = 32
+const note_colors: [u8; 8] = [75, 141, 79, 211, 111, 150, 176, 80]
+
+// What would become of a singer who had no more cues, and nobody to cover for.
+type Forecast = away | sings | runs_out | out_of_air
+
+pub fn column_of(tick: Size, now: Size) -> Int {
+  now_column + tick / ticks_per_column - now / ticks_per_column
+}
+
+pub fn draw(edit frame: Frame, top: Int, performance: Performance) {
+  now = performance.now()
+  ahead = performance.score.chords[now..].first_items(frame.columns * ticks_per_column)
+  for seat in seats {
+    row = top + roster.row_of(seat)
+    for offset, outlook in forecast(performance.choir.singers[seat], ahead) {
+      (glyph, style) = lane_cell(outlook, note_style(ahead[offset], seat))
+      frame.put(column_of(now + offset, now), row, glyph, style)
+    }
+  }
+
+  for offset in 1..ahead.size {
+    if ahead[offset].notes != ahead[offset - 1].notes {
+      draw_notes(edit frame, column_of(now + offset, now), top, ahead[offset], solo_label: " solo")
+    }
+  }
+
+  draw_notes(edit frame, note_column, top, ahead[0], solo_label: "")
+  for row in 0..roster.rows { frame.put(now_column - 1, top + row, "┃", paint.plain) }
+}
+
+fn forecast(current: Singer, chords: [Chord]) -> List<Forecast> {
+  var singer = current, outlooks = List<Forecast>()
+  for chord in chords {
+    outlooks.push(if singer.advance(chord.level, 0) is :sang(_) { :sings } else { :away })
+    if singer.air == 0 { break }
+  }
+
+  // A whole column's worth, since only the last tick in a column is seen.
+  outlooks.grow_to(min(outlooks.size + ticks_per_column, chords.size), :runs_out)
+  outlooks.grow_to(chords.size, :out_of_air)
+  outlooks
+}
+
+fn lane_cell(outlook: Forecast, style: Style) -> (Str, Style) {
+  match outlook {
+    :away => ("·", paint.faint)
+    :sings => ("━", style)
+    :runs_out => ("×", paint.alarm)
+    :out_of_air => ("╌", Style { ..style, dim: true })
+  }
+}
+
+// Names each singer's note, with a bracket around those who share one.
+fn draw_notes(edit frame: Frame, column: Int, top: Int, chord: Chord, solo_label: Str) {
+  for seat in seats {
+    note = chord.notes[seat]
+    style = note_style(chord, seat)
+    row = top + roster.row_of(seat)
+    joins_above = seat > 0 and chord.notes[seat - 1] == note
+    joins_below = seat + 1 < singer_count and chord.notes[seat + 1] == note
+
+    // This carries the bracket across a section's heading. Elsewhere the next seat draws over it.
+    if joins_below { frame.put(column, row + 1, "│", style) }
+    frame.put(column, row, "{bracket(joins_above, joins_below)}{note.label()}", style)
+    if chord.is_solo(seat) { frame.append(solo_label, style) }
+  }
+}
+
+table bracket(joins_above: Bool, joins_below: Bool) -> Str {
+  false | false => "◆"
+  false | true  => "╭"
+  true  | true  => "│"
+  true  | false => "╰"
+}
+
+fn note_style(chord: Chord, seat: Seat) -> Style {
+  if chord.is_solo(seat) { return Style { color: :numbered(220), bold: true } }
+  Style { color: :numbered(note_colors[Int(chord.notes[seat]) % note_colors.size]) }
+}

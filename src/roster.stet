@@ -1,0 +1,72 @@
+// The left of the stage: each singer's key, name and lung gauge.
+import extra/tui { Frame, Style }
+import ./choir { Choir, members }
+import ./chord { Seat, seats, singer_count }
+import ./paint
+import ./singer { Singer }
+
+// Each section has a row of the keyboard, in the same order as on the screen.
+pub const keys: [Char; singer_count] = ['1', '2', '3', 'q', 'w', 'e', 'a', 's', 'd', 'z', 'x', 'c']
+
+const sections: [Str; 4] = ["Sopranos", "Altos", "Tenors", "Basses"]
+const section_size = 3
+
+// Each section has a row for its heading, and one for each singer.
+pub const rows = singer_count + sections.size
+
+const name_column = 5
+const gauge_column = 10
+const status_column = 25
+
+const air_per_cell = 100
+const eighths: [Str; 9] = [" ", "▏", "▎", "▍", "▌", "▋", "▊", "▉", "█"]
+
+pub fn row_of(seat: Seat) -> Int { seat + seat / section_size + 1 }
+
+pub fn draw(edit frame: Frame, top: Int, choir: Choir) {
+  for index, section in sections {
+    frame.put(1, top + index * (section_size + 1), section, paint.faint)
+  }
+
+  for seat in seats {
+    singer = choir.singers[seat]
+    row = top + row_of(seat)
+    style = style_of(singer)
+    key_style = if is_low(singer) { Style { ..style, reverse: true } } else { paint.strong }
+    frame.put(1, row, "[{keys[seat]}]", key_style)
+    frame.put(name_column, row, members[seat].name, paint.plain)
+    frame.put(gauge_column, row, gauge(singer), Style { ..style, background: :numbered(237) })
+    frame.put(status_column, row, status(singer), style)
+  }
+}
+
+fn is_low(singer: Singer) -> Bool { singer.is_singing() and singer.air < 400 }
+
+fn style_of(singer: Singer) -> Style {
+  match singer.activity {
+    :gasping(_) => paint.alarm
+    :breathing(_) => Style { color: :numbered(117) }
+    :singing(_) if singer.air < 200 => paint.alarm
+    :singing(_) => if is_low(singer) { paint.warning } else { paint.good }
+  }
+}
+
+fn status(singer: Singer) -> Text {
+  match singer.activity {
+    :gasping(_) => "GASP!"
+    :breathing(_) => "breath"
+    :singing(0) => if is_low(singer) { "low" } else { "" }
+    :singing(extra) => "+{extra}"
+  }
+}
+
+// This rounds up, so that only an empty singer has an empty gauge.
+fn gauge(singer: Singer) -> Text {
+  filled = (singer.air * 8).ceil_div(air_per_cell)
+  var cells = ""
+  for cell in 0..singer.capacity.ceil_div(air_per_cell) {
+    cells.add(eighths[(filled - cell * 8).clamp(0, 8)])
+  }
+
+  cells
+}
