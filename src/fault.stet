@@ -4,6 +4,21 @@ import ./chord { Pitch, seats }
 
 pub type Fault = hole(Pitch) | scramble(Pitch) | lurch
 
+// The worst comes first.
+pub table Kind | plural: Str {
+  hole         | "holes"
+  scramble     | "scrambles"
+  lurch        | "lurches"
+}
+
+pub fn Fault.kind(self) -> Kind {
+  match self {
+    :hole(_) => :hole
+    :scramble(_) => :scramble
+    :lurch => :lurch
+  }
+}
+
 pub fn Fault.is_in(self, sample: Sample) -> Bool {
   match self {
     :hole(note) => is_hole(sample, note)

@@ -40,7 +40,6 @@ pub fn draw(edit frame: Frame, top: Int, performance: Performance) {
   }
 
   draw_notes(edit frame, note_column, top, ahead[0], solo_label: "")
-  for row in 0..roster.rows { frame.put(now_column - 1, top + row, "┃", paint.plain) }
 }
 
 fn forecast(current: Singer, chords: [Chord]) -> List<Forecast> {

@@ -1,5 +1,7 @@
 // The styles and small drawings that the screens share.
 import extra/tui { Frame, Style }
+import ./fault { Kind }
+import ./recording { Recording }
 
 pub const plain = Style {}
 pub const strong = Style { bold: true }
@@ -14,5 +16,27 @@ pub fn key_help(edit frame: Frame, keys: [(Str, Str)]) {
   for (key, action) in keys {
     frame.append(key, strong)
     frame.append(" {action}   ", faint)
+  }
+}
+
+pub table fault_style(kind: Kind) -> Style {
+  :hole     => alarm
+  :scramble => warning
+  :lurch    => Style { color: :numbered(171), bold: true }
+}
+
+pub table fault_mark(kind: Kind) -> Str {
+  :hole     => "○"
+  :scramble => "!"
+  :lurch    => "▼"
+}
+
+// Counts the incidents of each kind.
+pub fn tallies(edit frame: Frame, column: Int, row: Int, recording: Recording) {
+  frame.put(column, row, "", plain)
+  for kind in Kind.all {
+    count = recording.count(kind)
+    style = if count == 0 { faint } else { fault_style(kind) }
+    frame.append("{fault_mark(kind)} {count.with_noun(kind.name, kind.plural)}  ", style)
   }
 }

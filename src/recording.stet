@@ -1,14 +1,18 @@
 // All that has been sung, and where it went wrong.
 import ./choir { Sample }
-import ./fault { Fault, faults_in }
+import ./fault { Fault, Kind, faults_in }
 
 // A fault that lasted from tick `start` until just before tick `end`.
 pub data Incident { fault: Fault, start: Size, end: Size }
 
-pub fn Incident.covers(self, tick: Int) -> Bool { @start <= tick < @end }
+pub fn Incident.overlaps(self, start: Size, end: Size) -> Bool {
+  max(@start, start) < min(@end, end)
+}
 
 spec fn is_marked(incidents: [Incident], fault: Fault, tick: Int) -> Bool {
-  any incident in incidents { incident.fault == fault and incident.covers(tick) }
+  any incident in incidents {
+    incident.fault == fault and incident.start <= tick < incident.end
+  }
 }
 
 // There's a sample for each tick. The incidents are in the order that they began.
@@ -25,6 +29,15 @@ pub type Recording {
   }
 
 pub fn Recording.new() -> Recording { Recording {} }
+
+pub fn Recording.count(self, kind: Kind) -> Size {
+  @incidents.count(incident => incident.fault.kind() == kind)
+}
+
+// Whether there was a fault of this kind at any tick from `start` to just before `end`.
+pub fn Recording.has_between(self, kind: Kind, start: Size, end: Size) -> Bool {
+  @incidents.any(incident => incident.fault.kind() == kind and incident.overlaps(start, end))
+}
 
 pub fn Recording.add(edit self, sample: Sample) {
   claim @samples == old @samples + [sample]

@@ -19,7 +19,10 @@ const gauge_column = 10
 const status_column = 25
 
 const air_per_cell = 100
-const eighths: [Str; 9] = [" ", "▏", "▎", "▍", "▌", "▋", "▊", "▉", "█"]
+
+// A full cell is short of the row's height, so that neighboring gauges don't touch.
+const cell_steps = 6
+const cell_fills: [Str; 7] = ["·", "▁", "▂", "▃", "▄", "▅", "▆"]
 
 pub fn row_of(seat: Seat) -> Int { seat + seat / section_size + 1 }
 
@@ -35,7 +38,7 @@ pub fn draw(edit frame: Frame, top: Int, choir: Choir) {
     key_style = if is_low(singer) { Style { ..style, reverse: true } } else { paint.strong }
     frame.put(1, row, "[{keys[seat]}]", key_style)
     frame.put(name_column, row, members[seat].name, paint.plain)
-    frame.put(gauge_column, row, gauge(singer), Style { ..style, background: :numbered(237) })
+    frame.put(gauge_column, row, gauge(singer), style)
     frame.put(status_column, row, status(singer), style)
   }
 }
@@ -62,10 +65,10 @@ fn status(singer: Singer) -> Text {
 
 // This rounds up, so that only an empty singer has an empty gauge.
 fn gauge(singer: Singer) -> Text {
-  filled = (singer.air * 8).ceil_div(air_per_cell)
+  filled = (singer.air * cell_steps).ceil_div(air_per_cell)
   var cells = ""
   for cell in 0..singer.capacity.ceil_div(air_per_cell) {
-    cells.add(eighths[(filled - cell * 8).clamp(0, 8)])
+    cells.add(cell_fills[(filled - cell * cell_steps).clamp(0, cell_steps)])
   }
 
   cells

@@ -1,18 +1,74 @@
 // The screen on which a piece is sung.
-import extra/tui { Frame }
+import extra/tui { Frame, Style }
 import ./app { App }
-import ./lanes
+import ./commentary
+import ./lanes { now_column, ticks_per_column }
 import ./paint
+import ./performance { Performance }
+import ./recording { Recording }
 import ./roster
+import ./volume_trace { Chart }
+
+const max_chart_rows = 12
+
+// How long an incident stays on the screen once it's over.
+const alert_ticks = 20
+
+const written_style = Style { color: :numbered(60) }
 
 pub fn draw(edit frame: Frame, app: App) {
-  top = frame.rows - roster.rows - 2
+  performance = app.performance
+  chart = Chart { top: 1, rows: min(frame.rows - roster.rows - 3, max_chart_rows) }
+  choir_top = chart.top + chart.rows
+  message_row = choir_top + roster.rows
+
   frame.put(1, 0, app.piece.title, paint.strong)
-  roster.draw(edit frame, top, app.performance.choir)
-  lanes.draw(edit frame, top, app.performance)
+  frame.append("  {100 * performance.now() / performance.score.length()}%", paint.faint)
+  paint.tallies(edit frame, now_column, 0, performance.recording)
+  draw_volume(edit frame, chart, performance)
+  draw_markings(edit frame, choir_top, performance)
+  roster.draw(edit frame, choir_top, performance.choir)
+  lanes.draw(edit frame, choir_top, performance)
+  for row in chart.top..message_row { frame.put(now_column - 1, row, "┃", paint.plain) }
+
   if app.phase == :waiting {
+    message = if performance.now() == 0 { app.piece.hint } else { "Paused." }
+    frame.put(1, message_row, message, paint.warning)
     paint.key_help(edit frame, [("Space", "sing"), ("Esc", "leave")])
   } else {
+    draw_alert(edit frame, message_row, performance.recording)
     paint.key_help(edit frame, [("123 qwe asd zxc", "cue a breath"), ("Space", "pause")])
   }
+}
+
+// The written volume comes in from the right, and what was sung goes out to the left.
+fn draw_volume(edit frame: Frame, chart: Chart, performance: Performance) {
+  frame.put(1, chart.top, "sung", paint.faint)
+  frame.put(now_column + 1, chart.top, "written", paint.faint)
+
+  now = performance.now()
+  for tick in 0..performance.score.length() by ticks_per_column {
+    column = lanes.column_of(tick, now)
+    if now_column <= column < frame.columns {
+      chart.draw_bar(edit frame, column, performance.score.chords[tick].volume(), written_style)
+    } else if 1 < column < now_column {
+      // The line between the two halves takes up a column.
+      chart.draw_sung(edit frame, column - 1, performance.recording, tick, tick + ticks_per_column)
+    }
+  }
+}
+
+fn draw_markings(edit frame: Frame, row: Int, performance: Performance) {
+  for marking in performance.score.markings {
+    column = lanes.column_of(marking.tick, performance.now())
+    if column >= now_column { frame.put(column, row, marking.text, Style { italic: true }) }
+  }
+}
+
+// Explains the worst of the recent incidents, and the newest if several are as bad.
+fn draw_alert(edit frame: Frame, row: Int, recording: Recording) {
+  now = recording.samples.size
+  recent = recording.incidents.filter(incident => incident.end + alert_ticks > now)
+  worst = recent.min_by(incident => (Int(incident.fault.kind()), -incident.start)) else return
+  frame.put(1, row, commentary.describe(worst, recording), paint.fault_style(worst.fault.kind()))
 }

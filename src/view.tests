@@ -53,10 +53,10 @@ test "each key cues the singer beside it, and nobody else" {
 
 test "gauges drain, and show who is covering" {
   var game = Game.on_stage()
-  expect game.row_with("Bea").count("█") == 10
+  expect game.row_with("Bea").count("▆") == 10
   game.press(" ")
   game.wait(50)
-  expect game.row_with("Bea").count("█") == 8
+  expect game.row_with("Bea").count("▆") == 8
   game.press("1")
   game.wait(3)
   expect game.row_with("Bea").contains("+2") and not game.row_with("Dara").contains("+")
@@ -86,4 +86,25 @@ test "a window that's too small pauses the piece" {
   game.session.resize((80, 24))
   game.wait(3)
   expect game.app.phase == :waiting and game.app.performance.now() == 0
+}
+
+test "a swell is announced above the score" {
+  var game = Game.on_stage()
+  game.press(" ")
+  game.wait(76)
+  expect game.row_with("Sopranos").contains("┃  swell to p")
+}
+
+test "a fault is counted and explained as it happens, and then the message clears" {
+  (keys, tally, message) = each(
+    ("123", "1 hole ", "Hole in C5: Ada, Bea, Cleo breathed"),
+    ("qe", "1 scramble ", "Scramble on E4: Dara, Fay breathed"),
+    ("1qaz", "1 lurch", "Lurch to 83% volume, with 4 singers away"),
+  )
+  var game = Game.on_stage()
+  game.press(" {keys}")
+  game.wait(5)
+  expect game.row_with("First Breath").contains(tally) and game.screen().contains(message)
+  game.wait(30)
+  expect game.row_with("First Breath").contains(tally) and not game.screen().contains(message)
 }
