@@ -39,6 +39,18 @@ pub fn Recording.has_between(self, kind: Kind, start: Size, end: Size) -> Bool {
   @incidents.any(incident => incident.fault.kind() == kind and incident.overlaps(start, end))
 }
 
+// How much of the time was free of faults. This rounds down, so only a flawless recording gets 100.
+pub fn Recording.percent_clean(self) -> Int {
+  require @samples.size > 0
+
+  var clean = 0
+  for tick in 0..@samples.size {
+    if not @incidents.any(incident => incident.overlaps(tick, tick + 1)) { clean += 1 }
+  }
+
+  100 * clean / @samples.size
+}
+
 pub fn Recording.add(edit self, sample: Sample) {
   claim @samples == old @samples + [sample]
 

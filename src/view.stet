@@ -2,6 +2,7 @@
 import extra/term_ui as ui
 import ./app { App }
 import ./chord { seats }
+import ./review
 import ./roster
 import ./stage
 
@@ -22,12 +23,12 @@ pub fn show(edit app: App) {
     match app.phase {
       :waiting => waiting_keys(edit app)
       :singing => singing_keys(edit app)
-      :review => ui.quit()
+      :review(_) => review_keys(edit app)
     }
 
     ui.canvas((edit frame) => match app.phase {
       :waiting | :singing => stage.draw(edit frame, app)
-      :review => {}
+      :review(selected) => review.draw(edit frame, app, selected)
     })
   })
 }
@@ -44,6 +45,14 @@ fn singing_keys(edit app: App) {
 
   if ui.is_pressed(:char(' ')) or ui.is_pressed(:escape) { app.pause() }
   if ui.every("tick", 100ms) { app.tick() }
+}
+
+// None of these is a singer's key, so a late cue can't dismiss the review.
+fn review_keys(edit app: App) {
+  if ui.is_pressed(:up) or ui.is_pressed(:left) { app.select_incident(-1) }
+  if ui.is_pressed(:down) or ui.is_pressed(:right) { app.select_incident(1) }
+  if ui.is_pressed(:enter) { app.take_stage() }
+  if ui.is_pressed(:escape) { ui.quit() }
 }
 
 // Caps Lock is beside the tenors' keys, so a capital counts too.

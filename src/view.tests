@@ -1,5 +1,14 @@
 // These tests play the game through its keys and its screen, with no terminal.
+import extra/tui { Frame }
+import ./chord { Seat }
+import ./conductor
+import ./fault { Kind, faults_in }
+import ./paint
+import ./performance { Performance }
+
 const escape = "\x1b"
+const up = "\x1b[A"
+const down = "\x1b[B"
 
 data Game { app: App, session: ui.Session }
 
@@ -9,9 +18,11 @@ fn Game.on_stage() -> Game {
   game
 }
 
-fn Game.screen(edit self) -> Text {
-  @session.render((edit provider) => with ui.View = edit provider { show(edit @app) }).text()
+fn Game.frame(edit self) -> Frame {
+  @session.render((edit provider) => with ui.View = edit provider { show(edit @app) })
 }
+
+fn Game.screen(edit self) -> Text { @frame().text() }
 
 fn Game.row_with(edit self, text: Str) -> Text {
   screen = @screen()
@@ -28,6 +39,17 @@ fn Game.wait(edit self, ticks: Size) {
     @session.advance(100ms)
     _ = @screen()
   }
+}
+
+// Sings the rest of the piece without drawing it.
+fn Game.finish(edit self, player: fn(Performance) -> Seat?) {
+  @app.resume()
+  while @app.phase == :singing {
+    if player(@app.performance) is some(seat) { @app.cue(seat) }
+    @app.tick()
+  }
+
+  _ = @screen()
 }
 
 test "nothing happens before the start, or during a pause" {
@@ -107,4 +129,70 @@ test "a fault is counted and explained as it happens, and then the message clear
   expect game.row_with("First Breath").contains(tally) and game.screen().contains(message)
   game.wait(30)
   expect game.row_with("First Breath").contains(tally) and not game.screen().contains(message)
+}
+
+test "a flawless performance has nothing to look at" {
+  var game = Game.on_stage()
+  game.finish(conductor.next_cue)
+  game.press(down)
+  expect game.screen().contains("100% clean") and game.screen().contains("No holes")
+}
+
+test "the review steps through every incident" {
+  var game = Game.on_stage()
+  game.finish(_ => none)
+  expect game.row_with("beat 21").contains("Scramble on C5: Ada, Bea gasped")
+
+  incidents = game.app.performance.recording.incidents
+  for index, incident in incidents {
+    expect game.screen().contains("Fault {index + 1} of {incidents.size}")
+    highlighted = ui.highlighted_text(game.frame()).lower_ascii()
+    expect highlighted.contains(paint.fault_mark(incident.fault.kind()))
+    expect highlighted.contains("{incident.start / 10 + 1}  {incident.fault.kind().name}")
+    game.press(down)
+  }
+
+  expect game.app.phase == :review(0)
+  game.press(up)
+  expect game.app.phase == :review(incidents.size - 1)
+}
+
+test "late cues leave the review alone, and Enter starts afresh" {
+  var game = Game.on_stage()
+  start = game.screen()
+  game.finish(_ => none)
+  game.press("123qweasdzxc ")
+  expect game.app.phase == :review(0) and not game.session.has_quit()
+  game.press("\r")
+  expect game.screen() == start
+}
+
+test "a column is marked just if a fault happened in it, at any size" (
+  cues: List<Seat?>,
+  wider: u8,
+  taller: u8,
+) {
+  columns = 80 + 2 * Int(wider)
+  var game = Game.on_stage()
+  game.session.resize((columns, 24 + Int(taller) / 8))
+  game.finish(performance => if cues.is_empty() {
+    none
+  } else {
+    cues[performance.now() / 3 % cues.size]
+  })
+
+  samples = game.app.performance.recording.samples
+  faults = samples.map(faults_in)
+  width = columns - 12
+  for kind in Kind.all {
+    label = kind.plural.pad_start(10)
+    row = game.screen().lines().first_where(line => line.starts_with(label)) else panic("no row")
+    cells = row.pad_end(columns).char_list()
+    for column in 0..width {
+      start = column * samples.size / width
+      shown = faults[start..max((column + 1) * samples.size / width, start + 1)]
+      has_fault = shown.any(found => found.any(fault => fault.kind() == kind))
+      expect "{cells[11 + column]}" == if has_fault { paint.fault_mark(kind) } else { " " }
+    }
+  }
 }

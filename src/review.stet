@@ -1,0 +1,113 @@
+// The screen after a piece: its whole volume trace, with each incident marked and explained.
+import extra/tui { Frame, Style }
+import ./app { App }
+import ./chord { singer_count }
+import ./commentary
+import ./fault { Kind }
+import ./paint
+import ./recording { Incident, Recording }
+import ./score { Dynamic, ticks_per_beat }
+import ./volume_trace { Chart }
+
+// The labels are to the left of this column.
+const chart_column = 11
+const max_chart_rows = 21
+const beats_per_label = 8
+
+pub fn draw(edit frame: Frame, app: App, selected: Size) {
+  recording = app.performance.recording
+  chart = Chart { top: 2, rows: min(frame.rows / 2 - 2, max_chart_rows) }
+  marks_top = chart.top + chart.rows
+  axis_row = marks_top + Kind.all.size
+
+  frame.put(1, 0, app.piece.title, paint.strong)
+  frame.append("  {recording.percent_clean()}% clean", paint.good)
+  paint.tallies(edit frame, 36, 0, recording)
+  frame.put(1, 1, verdict(recording.percent_clean()), Style { italic: true })
+  draw_trace(edit frame, chart, recording)
+  draw_marks(edit frame, marks_top, recording, recording.incidents.get(selected))
+  draw_beats(edit frame, axis_row, recording.samples.size)
+  draw_incidents(edit frame, axis_row + 2, recording, selected)
+  paint.key_help(edit frame, [
+    ("↑↓", "look at each fault"),
+    ("Enter", "sing it again"),
+    ("Esc", "leave"),
+  ])
+}
+
+table verdict(percent_clean: Int) -> Str {
+  100     => "Seamless. Nobody heard a breath."
+  95..=99 => "Very nearly endless."
+  80..=94 => "It held, but the seams showed."
+  50..=79 => "The front row looks worried."
+  else    => "More gasp than chord."
+}
+
+fn chart_width(frame: Frame) -> Size { frame.columns - chart_column - 1 }
+
+// The first tick that a column shows, and the tick after its last.
+fn ticks_in(column: Size, width: Size, length: Size) -> (Size, Size) {
+  start = column * length / width
+  (start, max(start + 1, (column + 1) * length / width))
+}
+
+// A column that shows this tick. There always is one, so no fault can fall between two columns.
+fn column_of(tick: Size, width: Size, length: Size) -> Size { ((tick + 1) * width - 1) / length }
+
+fn draw_trace(edit frame: Frame, chart: Chart, recording: Recording) {
+  for dynamic in Dynamic.all {
+    row = chart.row_of(dynamic.level * singer_count)
+    frame.put(0, row, dynamic.name.pad_start(chart_column - 1), paint.faint)
+  }
+
+  width = chart_width(frame)
+  for column in 0..width {
+    (start, end) = ticks_in(column, width, recording.samples.size)
+    chart.draw_sung(edit frame, chart_column + column, recording, start, end)
+  }
+}
+
+// Each kind of fault has a row of its own, so that one mark never hides another.
+fn draw_marks(edit frame: Frame, top: Int, recording: Recording, selected: Incident?) {
+  width = chart_width(frame)
+  for index, kind in Kind.all {
+    frame.put(0, top + index, kind.plural.pad_start(chart_column - 1), paint.faint)
+    for column in 0..width {
+      (start, end) = ticks_in(column, width, recording.samples.size)
+      if not recording.has_between(kind, start, end) { continue }
+      is_selected = selected is some(incident)
+        and incident.fault.kind() == kind
+        and incident.overlaps(start, end)
+      style = Style { ..paint.fault_style(kind), reverse: is_selected }
+      frame.put(chart_column + column, top + index, paint.fault_mark(kind), style)
+    }
+  }
+}
+
+fn draw_beats(edit frame: Frame, row: Int, length: Size) {
+  frame.put(0, row, "beat".pad_start(chart_column - 1), paint.faint)
+  for tick in 0..length by beats_per_label * ticks_per_beat {
+    column = chart_column + column_of(tick, chart_width(frame), length)
+    frame.put(column, row, "{beat_of(tick)}", paint.faint)
+  }
+}
+
+fn beat_of(tick: Size) -> Int { tick / ticks_per_beat + 1 }
+
+// Lists the page of incidents that has the selected one.
+fn draw_incidents(edit frame: Frame, top: Int, recording: Recording, selected: Size) {
+  if recording.incidents.is_empty() {
+    return frame.put(1, top, "No holes, scrambles or lurches.", paint.good)
+  }
+
+  frame.put(1, top - 1, "Fault {selected + 1} of {recording.incidents.size}", paint.strong)
+  page_size = frame.rows - 1 - top
+  first = selected - selected % page_size
+  for offset, incident in recording.incidents[first..].first_items(page_size) {
+    kind = incident.fault.kind()
+    beat = "{beat_of(incident.start)}".pad_start(2)
+    line = "beat {beat}  {commentary.describe(incident, recording)}"
+    frame.put(1, top + offset, "{paint.fault_mark(kind)} ", paint.fault_style(kind))
+    frame.append(line, Style { reverse: first + offset == selected })
+  }
+}
