@@ -4,17 +4,37 @@ import ./performance { Performance }
 import ./repertoire { Piece }
 
 // The choir is `waiting` before the first beat, and during a pause.
-pub type Phase = waiting | singing | review(selected: Size)
+pub type Phase = menu | waiting | singing | review(selected: Size)
+
+// The tempo changes how long a tick lasts, and nothing else.
+pub table Tempo | tick: Duration {
+  slow          | 160ms
+  steady        | 100ms
+  brisk         | 75ms
+}
 
 pub type App {
-  pub readonly phase: Phase = :waiting,
+  pub readonly phase: Phase = :menu,
   pub readonly piece: Piece = :first_breath,
+  pub readonly tempo: Tempo = :steady,
   pub readonly performance: Performance,
+  // The best percentage so far.
+  pub readonly best: Map<(Piece, Tempo), Int> = Map(),
 }
 
 pub fn App.new() -> App {
   App { performance: Performance.new(Piece.first_breath.score()) }
 }
+
+pub fn App.select_piece(edit self, step: Int) {
+  @piece = Piece.all[(Int(@piece) + step).floor_mod(Piece.all.size)]
+}
+
+pub fn App.select_tempo(edit self, step: Int) {
+  @tempo = Tempo.all[(Int(@tempo) + step).floor_mod(Tempo.all.size)]
+}
+
+pub fn App.open_menu(edit self) { @phase = :menu }
 
 // Readies a rested choir at the start of the piece.
 pub fn App.take_stage(edit self) {
@@ -37,7 +57,11 @@ pub fn App.cue(edit self, seat: Seat) {
 pub fn App.tick(edit self) {
   if @phase != :singing { return }
   @performance.advance()
-  if @performance.is_over() { @phase = :review(0) }
+  if not @performance.is_over() { return }
+
+  edit best = @best.get_or_insert((@piece, @tempo), 0)
+  best = max(best, @performance.recording.percent_clean())
+  @phase = :review(0)
 }
 
 // Moves through the review's incidents, and round from the last to the first.

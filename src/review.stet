@@ -31,7 +31,7 @@ pub fn draw(edit frame: Frame, app: App, selected: Size) {
   paint.key_help(edit frame, [
     ("↑↓", "look at each fault"),
     ("Enter", "sing it again"),
-    ("Esc", "leave"),
+    ("Esc", "menu"),
   ])
 }
 

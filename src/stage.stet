@@ -34,7 +34,7 @@ pub fn draw(edit frame: Frame, app: App) {
   if app.phase == :waiting {
     message = if performance.now() == 0 { app.piece.hint } else { "Paused." }
     frame.put(1, message_row, message, paint.warning)
-    paint.key_help(edit frame, [("Space", "sing"), ("Esc", "leave")])
+    paint.key_help(edit frame, [("Space", "sing"), ("Esc", "menu")])
   } else {
     draw_alert(edit frame, message_row, performance.recording)
     paint.key_help(edit frame, [("123 qwe asd zxc", "cue a breath"), ("Space", "pause")])

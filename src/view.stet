@@ -2,6 +2,7 @@
 import extra/term_ui as ui
 import ./app { App }
 import ./chord { seats }
+import ./menu
 import ./review
 import ./roster
 import ./stage
@@ -21,21 +22,32 @@ pub fn show(edit app: App) {
     }
 
     match app.phase {
+      :menu => menu_keys(edit app)
       :waiting => waiting_keys(edit app)
       :singing => singing_keys(edit app)
       :review(_) => review_keys(edit app)
     }
 
     ui.canvas((edit frame) => match app.phase {
+      :menu => menu.draw(edit frame, app)
       :waiting | :singing => stage.draw(edit frame, app)
       :review(selected) => review.draw(edit frame, app, selected)
     })
   })
 }
 
+fn menu_keys(edit app: App) {
+  if ui.is_pressed(:up) { app.select_piece(-1) }
+  if ui.is_pressed(:down) { app.select_piece(1) }
+  if ui.is_pressed(:left) { app.select_tempo(-1) }
+  if ui.is_pressed(:right) { app.select_tempo(1) }
+  if ui.is_pressed(:enter) or ui.is_pressed(:char(' ')) { app.take_stage() }
+  if ui.is_pressed(:escape) { ui.quit() }
+}
+
 fn waiting_keys(edit app: App) {
   if ui.is_pressed(:char(' ')) or ui.is_pressed(:enter) { app.resume() }
-  if ui.is_pressed(:escape) { ui.quit() }
+  if ui.is_pressed(:escape) { app.open_menu() }
 }
 
 fn singing_keys(edit app: App) {
@@ -44,7 +56,7 @@ fn singing_keys(edit app: App) {
   }
 
   if ui.is_pressed(:char(' ')) or ui.is_pressed(:escape) { app.pause() }
-  if ui.every("tick", 100ms) { app.tick() }
+  if ui.every("tick", app.tempo.tick) { app.tick() }
 }
 
 // None of these is a singer's key, so a late cue can't dismiss the review.
@@ -52,7 +64,7 @@ fn review_keys(edit app: App) {
   if ui.is_pressed(:up) or ui.is_pressed(:left) { app.select_incident(-1) }
   if ui.is_pressed(:down) or ui.is_pressed(:right) { app.select_incident(1) }
   if ui.is_pressed(:enter) { app.take_stage() }
-  if ui.is_pressed(:escape) { ui.quit() }
+  if ui.is_pressed(:escape) { app.open_menu() }
 }
 
 // Caps Lock is beside the tenors' keys, so a capital counts too.

@@ -5,18 +5,23 @@ import ./conductor
 import ./fault { Kind, faults_in }
 import ./paint
 import ./performance { Performance }
+import ./repertoire { Piece }
 
 const escape = "\x1b"
 const up = "\x1b[A"
 const down = "\x1b[B"
+const right = "\x1b[C"
+const left = "\x1b[D"
 
 data Game { app: App, session: ui.Session }
 
-fn Game.on_stage() -> Game {
+fn Game.after_keys(keys: Str) -> Game {
   var game = Game { app: App.new(), session: ui.Session.new((80, 24)) }
-  _ = game.screen()
+  game.press(keys)
   game
 }
+
+fn Game.on_stage() -> Game { Game.after_keys("\r") }
 
 fn Game.frame(edit self) -> Frame {
   @session.render((edit provider) => with ui.View = edit provider { show(edit @app) })
@@ -194,5 +199,69 @@ test "a column is marked just if a fault happened in it, at any size" (
       has_fault = shown.any(found => found.any(fault => fault.kind() == kind))
       expect "{cells[11 + column]}" == if has_fault { paint.fault_mark(kind) } else { " " }
     }
+  }
+}
+
+test "any piece can be chosen, and sung flawlessly by its keys" {
+  piece = each(Piece.all)
+  var game = Game.after_keys("{down.repeat(Int(piece))}\r")
+  expect game.screen().contains(piece.title) and game.screen().contains(piece.hint)
+  game.press(" ")
+  for _ in 0..piece.score().length() {
+    if conductor.next_cue(game.app.performance) is some(seat) { game.press("{roster.keys[seat]}") }
+    game.wait(1)
+  }
+
+  expect game.row_with(piece.title).contains("100% clean")
+}
+
+test "the tempo sets how many ticks pass in 2.4 seconds" {
+  (keys, ticks) = each((left, 15), ("", 24), (right, 32))
+  var game = Game.after_keys("{keys}\r ")
+  for _ in 0..480 {
+    game.session.advance(5ms)
+    _ = game.frame()
+  }
+
+  expect game.app.performance.now() == ticks
+}
+
+test "the menu keeps the best result for each piece and tempo" {
+  var game = Game.on_stage()
+  game.finish(conductor.next_cue)
+  game.press("\r")
+  game.finish(_ => none)
+  game.press(escape)
+  expect game.row_with("First Breath").contains("best: 100%") and game.screen().count("best") == 1
+  game.press(right)
+  expect not game.screen().contains("best")
+}
+
+test "Esc pauses, then leaves the piece, and then quits" {
+  var game = Game.after_keys("\r {escape}")
+  expect game.app.phase == :waiting
+  game.press(escape)
+  expect game.app.phase == :menu and game.app.best.is_empty() and not game.session.has_quit()
+  game.press(escape)
+  expect game.session.has_quit()
+}
+
+type Action = press(u8) | wait | finish | resize(u8, u8)
+
+test "no keys or window sizes can crash the game" (actions: List<Action>) {
+  var game = Game.after_keys("")
+  for action in actions {
+    if game.session.has_quit() { game = Game.after_keys("") }
+    match action {
+      :press(choice) => {
+        events = game.session.active_events()
+        game.session.send_event(events[choice % events.size])
+      }
+      :wait => game.wait(1)
+      :finish => game.finish(_ => none)
+      :resize(columns, rows) => game.session.resize((Int(columns), Int(rows)))
+    }
+
+    _ = game.frame()
   }
 }

@@ -26,10 +26,12 @@ fn main() {
   :started(child) = exec.start(program, options) else panic("it didn't start")
   terminal = Exec.stream(child, :input) else panic("it has no terminal")
   var screen = tui.Pane.new(80, 24, 0)
-  wait_for(terminal, edit screen, "Sopranos")
-  terminal.add(" 1".bytes)
+  wait_for(terminal, edit screen, "First Breath")
+  terminal.add("\r 1".bytes)
   wait_for(terminal, edit screen, "+2")
   terminal.add(" \x1b".bytes)
+  wait_for(terminal, edit screen, "Tempo")
+  terminal.add("\x1b".bytes)
 
   // Read to the end, since it can't end while the terminal's buffer is full.
   while tasks.limit_waits(10s, () => terminal.next()) is not none {}
