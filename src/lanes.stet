@@ -13,7 +13,7 @@ pub const ticks_per_column = 2
 pub const now_column = 36
 
 const note_column = 32
-const note_colors: [u8; 8] = [75, 141, 79, 211, 111, 150, 176, 80]
+const note_colors: [u8; 8] = [75, 141, 79, 211, 253, 150, 176, 37]
 
 // What would become of a singer who had no more cues, and nobody to cover for.
 type Forecast = away | sings | runs_out | out_of_air

@@ -23,7 +23,8 @@ pub fn draw(edit frame: Frame, app: App, selected: Size) {
   frame.put(1, 0, app.piece.title, paint.strong)
   frame.append("  {recording.percent_clean()}% clean", paint.good)
   paint.tallies(edit frame, 36, 0, recording)
-  frame.put(1, 1, verdict(recording.percent_clean()), Style { italic: true })
+  has_hole = recording.count(:hole) > 0
+  frame.put(1, 1, verdict(has_hole, recording.percent_clean()), Style { italic: true })
   draw_trace(edit frame, chart, recording)
   draw_marks(edit frame, marks_top, recording, recording.incidents.get(selected))
   draw_beats(edit frame, axis_row, recording.samples.size)
@@ -35,12 +36,13 @@ pub fn draw(edit frame: Frame, app: App, selected: Size) {
   ])
 }
 
-table verdict(percent_clean: Int) -> Str {
-  100     => "Seamless. Nobody heard a breath."
-  95..=99 => "Very nearly endless."
-  80..=94 => "It held, but the seams showed."
-  50..=79 => "The front row looks worried."
-  else    => "More gasp than chord."
+table verdict(has_hole: Bool, percent_clean: Int) -> Str {
+  false | 100      => "Seamless. Nobody heard a breath."
+  false | 95..=99  => "Very nearly seamless."
+  false | _        => "Every note held, but the seams showed."
+  true  | 80..=100 => "Lovely, except where the chord broke."
+  true  | 50..=79  => "The front row looks worried."
+  true  | _        => "More breath than chord."
 }
 
 fn chart_width(frame: Frame) -> Size { frame.columns - chart_column - 1 }
@@ -78,7 +80,7 @@ fn draw_marks(edit frame: Frame, top: Int, recording: Recording, selected: Incid
       is_selected = selected is some(incident)
         and incident.fault.kind() == kind
         and incident.overlaps(start, end)
-      style = Style { ..paint.fault_style(kind), reverse: is_selected }
+      style = if is_selected { Style { reverse: true } } else { paint.fault_style(kind) }
       frame.put(chart_column + column, top + index, paint.fault_mark(kind), style)
     }
   }

@@ -265,3 +265,9 @@ test "no keys or window sizes can crash the game" (actions: List<Action>) {
     _ = game.frame()
   }
 }
+
+test "the verdict owns up to a single hole" {
+  var game = Game.after_keys("\r 123")
+  game.finish(conductor.next_cue)
+  expect game.screen().contains("1 hole ") and game.screen().contains("the chord broke")
+}

@@ -39,11 +39,12 @@ pub fn Chart.draw_sung(
   kind = Kind.all.first_where(kind => recording.has_between(kind, start, end))
     else return @draw_bar(edit frame, column, worst.volume(), paint.good)
 
-  style = paint.fault_style(kind)
-  written_rows = (@height(worst.chord.volume()) + 4) / 8
-  for row in @top + @rows - written_rows..@row_of(worst.volume()) {
-    frame.put(column, row, "░", style)
-  }
+  written_top = @top + @rows - (@height(worst.chord.volume()) + 4) / 8
+  sung_top = @row_of(worst.volume())
+  var style = paint.fault_style(kind)
 
+  // The background joins the shading to a bar that only partly fills its top cell.
+  if written_top < sung_top { style.background = :numbered(237) }
+  for row in written_top..sung_top { frame.put(column, row, "░", style) }
   @draw_bar(edit frame, column, worst.volume(), style)
 }
