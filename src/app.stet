@@ -1,6 +1,6 @@
 // Where the player is in the game, and what they can do there.
 import ./chord { Seat }
-import ./performance { Performance }
+import ./performance { Performance, Rating }
 import ./repertoire { Piece }
 
 // The choir is `waiting` before the first beat, and during a pause.
@@ -18,8 +18,7 @@ pub type App {
   pub readonly piece: Piece = :first_breath,
   pub readonly tempo: Tempo = :steady,
   pub readonly performance: Performance,
-  // The best percentage so far.
-  pub readonly best: Map<(Piece, Tempo), Int> = Map(),
+  pub readonly best: Map<(Piece, Tempo), Rating> = Map(),
 }
 
 pub fn App.new() -> App {
@@ -59,8 +58,9 @@ pub fn App.tick(edit self) {
   @performance.advance()
   if not @performance.is_over() { return }
 
-  edit best = @best.get_or_insert((@piece, @tempo), 0)
-  best = max(best, @performance.recording.percent_clean())
+  rating = @performance.rating()
+  edit best = @best.get_or_insert((@piece, @tempo), rating)
+  if rating.beats(best) { best = rating }
   @phase = :review(0)
 }
 

@@ -31,7 +31,7 @@ pub fn draw(edit frame: Frame, app: App) {
   for index, piece in Piece.all {
     frame.put(2, 13 + index, " {piece.title.pad_end(20)}", Style { reverse: piece == app.piece })
     if app.best.get((piece, app.tempo)) is some(best) {
-      frame.append("  best: {best}% clean", paint.good)
+      frame.append("  best: {best.summary()}", paint.good)
     }
   }
 

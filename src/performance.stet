@@ -8,6 +8,7 @@ pub type Performance {
   pub readonly score: Score,
   pub readonly choir: Choir,
   pub readonly recording: Recording,
+  pub readonly breaths: Size = 0,
 }
   // The recording is of this score, with no tick skipped or repeated.
   claim @recording.samples.size <= @score.chords.size
@@ -22,10 +23,30 @@ pub fn Performance.now(self) -> Size { @recording.samples.size }
 
 pub fn Performance.is_over(self) -> Bool { @now() == @score.length() }
 
-pub fn Performance.cue(edit self, seat: Seat) { @choir.cue(seat) }
+pub fn Performance.cue(edit self, seat: Seat) {
+  if @choir.singers[seat].is_singing() { @breaths += 1 }
+  @choir.cue(seat)
+}
 
 pub fn Performance.advance(edit self) {
   require not @is_over()
 
   @recording.add(@choir.sing(@score.chords[@now()]))
+}
+
+pub data Rating { percent_clean: Int, breaths: Size }
+
+pub fn Performance.rating(self) -> Rating {
+  require @is_over()
+
+  Rating { percent_clean: @recording.percent_clean(), breaths: @breaths }
+}
+
+// Fewer breaths break a tie, so reading the gauges beats going round the choir by rote.
+pub fn Rating.beats(self, other: Rating) -> Bool {
+  (@percent_clean, -@breaths) > (other.percent_clean, -other.breaths)
+}
+
+pub fn Rating.summary(self) -> Text {
+  "{@percent_clean}% clean in {@breaths.with_noun("breath", "breaths")}"
 }

@@ -11,6 +11,7 @@ import ./volume_trace { Chart }
 
 // The labels are to the left of this column.
 const chart_column = 11
+const verdict_column = 36
 const max_chart_rows = 21
 const beats_per_label = 8
 
@@ -21,10 +22,12 @@ pub fn draw(edit frame: Frame, app: App, selected: Size) {
   axis_row = marks_top + Kind.all.size
 
   frame.put(1, 0, app.piece.title, paint.strong)
-  frame.append("  {recording.percent_clean()}% clean", paint.good)
-  paint.tallies(edit frame, 36, 0, recording)
+  paint.tallies(edit frame, verdict_column, 0, recording)
   has_hole = recording.count(:hole) > 0
-  frame.put(1, 1, verdict(has_hole, recording.percent_clean()), Style { italic: true })
+  rating = app.performance.rating()
+  frame.put(1, 1, rating.summary(), paint.good)
+  frame.put(verdict_column, 1, verdict(has_hole, rating.percent_clean), Style { italic: true })
+
   draw_trace(edit frame, chart, recording)
   draw_marks(edit frame, marks_top, recording, recording.incidents.get(selected))
   draw_beats(edit frame, axis_row, recording.samples.size)
@@ -99,7 +102,8 @@ fn beat_of(tick: Size) -> Int { tick / ticks_per_beat + 1 }
 // Lists the page of incidents that has the selected one.
 fn draw_incidents(edit frame: Frame, top: Int, recording: Recording, selected: Size) {
   if recording.incidents.is_empty() {
-    return frame.put(1, top, "No holes, scrambles or lurches.", paint.good)
+    message = "No holes, scrambles or lurches. Could you do it in fewer breaths?"
+    return frame.put(1, top, message, paint.good)
   }
 
   frame.put(1, top - 1, "Fault {selected + 1} of {recording.incidents.size}", paint.strong)

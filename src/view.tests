@@ -212,7 +212,8 @@ test "any piece can be chosen, and sung flawlessly by its keys" {
     game.wait(1)
   }
 
-  expect game.row_with(piece.title).contains("100% clean")
+  expect game.row_with(piece.title).ends_with("○ 0 holes  ! 0 scrambles  ▼ 0 lurches")
+  expect game.row_with("Seamless").contains("100% clean")
 }
 
 test "the tempo sets how many ticks pass in 2.4 seconds" {
