@@ -39,6 +39,7 @@ pub fn Choir.new() -> Choir {
 }
 
 pub fn Choir.cue(edit self, seat: Seat) {
+  claim not @singers[seat].is_singing()
   claim every other in 0..singer_count {
     @singers[other].air == (old @singers)[other].air
       and if other != seat or not (old @singers)[other].is_singing() {

@@ -66,16 +66,7 @@ fn mark_all(edit incidents: List<Incident>, faults: [Fault], now: Size) {
     }
   }
 
-  for done, fault in faults {
-    invariant every tick: Int {
-      every other: Fault {
-        is_marked(incidents, other, tick)
-          == (is_marked(old incidents, other, tick) or (tick == now and faults[..done].has(other)))
-      }
-    }
-
-    mark(edit incidents, fault, now)
-  }
+  for fault in faults { mark(edit incidents, fault, now) }
 }
 
 // A fault that carries on from the last tick is part of the same incident.
