@@ -1,5 +1,4 @@
 // Twelve singers, and how they cover for each other.
-import arrays
 import ./chord { Chord, Pitch, Seat, seats, singer_count }
 import ./singer { Capacity, Effort, Singer, Voice }
 
@@ -35,7 +34,9 @@ fn Sample.volume_on(self, note: Pitch, seat: Seat) -> Effort {
 }
 
 pub fn Choir.new() -> Choir {
-  Choir { singers: arrays.map(members, member => Singer.new(member.capacity)) }
+  var singers = [Singer.new(members[0].capacity); singer_count]
+  for seat in 1..singer_count { singers[seat] = Singer.new(members[seat].capacity) }
+  Choir { singers }
 }
 
 pub fn Choir.cue(edit self, seat: Seat) {
@@ -117,7 +118,7 @@ pub fn Choir.sing(edit self, chord: Chord) -> Sample {
   }
 
   spec before = self
-  shares = arrays.map(seats, seat => @share_of_gap(chord, seat))
+  shares = seats.map(seat => @share_of_gap(chord, seat))
   var voices = [Voice.breathed; singer_count]
   for seat in 0..singer_count {
     voices[seat] = @singers[seat].advance(chord.level, shares[seat])
