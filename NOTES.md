@@ -13,3 +13,14 @@
 5. Covering never makes a note louder than it's written.
 6. The review marks every hole, scramble and lurch, and nothing that didn't happen.
 7. Every piece can be sung without a fault, at a pace that a person can type.
+
+## Other rules
+- A beat is 10 ticks. A tick lasts 160, 100 or 75 ms, by the tempo, which changes nothing else.
+- Lungs hold 1,000 to 1,400 units, by the singer, and start full. Singing costs from 4 units a tick at pp to 14 at ff.
+- A breath takes 12 ticks, however much air is left, and fills the lungs. Another cue during it is ignored, and so is a cue during a pause.
+- The sound that's missing from a note is shared evenly among those who still hold it. Odd units go to those who are highest on the screen.
+- A singer's cover grows by one unit a tick, up to twice the written level and never past 20 in all. It stops at once when the gap closes. So breaths that start together, or that span a division, can cause a lurch.
+- A fault that carries on from one tick to the next, on the same note, is counted once.
+- "% clean" is the share of ticks with no fault, rounded down. The best result for each piece and tempo is the cleanest, and then the one with the fewest cued breaths. It's kept until the program ends.
+- Capital letters cue singers too.
+- A window that's smaller than 80 by 24 pauses the piece.
