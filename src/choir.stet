@@ -1,6 +1,6 @@
 // Twelve singers, and how they cover for each other.
 import ./chord { Chord, Pitch, Seat, seats, singer_count }
-import ./singer { Capacity, Effort, Singer, Voice }
+import ./singer { Capacity, Effort, Singer, Voice, passes_tick, takes_cue }
 
 pub data Member { name: Str, capacity: Capacity }
 
@@ -34,6 +34,8 @@ fn Sample.volume_on(self, note: Pitch, seat: Seat) -> Effort {
 }
 
 pub fn Choir.new() -> Choir {
+  claim every singer in result.singers { singer.is_rested() }
+
   var singers = [Singer.new(members[0].capacity); singer_count]
   for seat in 1..singer_count { singers[seat] = Singer.new(members[seat].capacity) }
   Choir { singers }
@@ -41,6 +43,7 @@ pub fn Choir.new() -> Choir {
 
 pub fn Choir.cue(edit self, seat: Seat) {
   claim not @singers[seat].is_singing()
+  claim takes_cue((old @singers)[seat], @singers[seat])
   claim every other in 0..singer_count {
     @singers[other].air == (old @singers)[other].air
       and if other != seat or not (old @singers)[other].is_singing() {
@@ -103,13 +106,9 @@ pub fn Choir.sing(edit self, chord: Chord) -> Sample {
     }
   }
 
-  // Singers spend exactly what they sing, and those who are away make no sound.
+  // Each voice is what that singer did, and accounts for their air.
   claim every seat in 0..singer_count {
-    if (old @singers)[seat].is_singing() {
-      @singers[seat].air == (old @singers)[seat].air - result.voices[seat].volume()
-    } else {
-      result.voices[seat].volume() == 0
-    }
+    passes_tick((old @singers)[seat], result.voices[seat], @singers[seat])
   }
 
   // Covering never makes a note louder than it's written.

@@ -32,31 +32,58 @@ pub type Singer {
   claim @air <= @capacity
   // An empty singer always gasps.
   claim if @air == 0 { @activity is :gasping(_) }
+  claim if @activity is :gasping(_) { @air <= @capacity / 2 }
 
 pub fn Singer.new(capacity: Capacity) -> Singer { Singer { capacity, air: capacity } }
 
 pub fn Singer.is_singing(self) -> Bool { @activity is :singing(_) }
 
-// Starts a breath. A singer who is already breathing or gasping ignores the cue.
-pub fn Singer.cue(edit self) {
-  claim @air == old @air
-  claim if (old self).is_singing() {
-    @activity == :breathing(breath_ticks)
-  } else {
-    self == old self
+pub spec fn Singer.is_rested(self) -> Bool { @air == @capacity and @activity is :singing(0) }
+
+// A cue starts a breath, unless the singer is already breathing or gasping. It gives them no air.
+// These rules spell out the numbers in NOTES.md, so that a slip in a constant can't change both.
+pub spec fn takes_cue(before: Singer, after: Singer) -> Bool {
+  after.capacity == before.capacity
+    and after.air == before.air
+    and if before.activity is :singing(_) {
+      after.activity is :breathing(12)
+    } else {
+      after == before
+    }
+}
+
+// The voice is what the singer was doing for that tick, and accounts for the change in their air.
+pub spec fn passes_tick(before: Singer, voice: Voice, after: Singer) -> Bool {
+  after.capacity == before.capacity and match before.activity {
+    :singing(_) => voice is :sang(effort) and spends(before, effort, after)
+    :breathing(1) => voice == :breathed and comes_back(after, after.capacity)
+    :gasping(1) => voice == :gasped and comes_back(after, after.capacity / 2)
+    :breathing(left) =>
+      voice == :breathed and after.air >= before.air and after.activity == :breathing(left - 1)
+    :gasping(left) =>
+      voice == :gasped and after.air >= before.air and after.activity == :gasping(left - 1)
   }
+}
+
+spec fn spends(before: Singer, effort: Effort, after: Singer) -> Bool {
+  effort > 0
+    and after.air == before.air - effort
+    and if after.air == 0 { after.activity is :gasping(24) } else { after.activity is :singing(_) }
+}
+
+spec fn comes_back(singer: Singer, air: Int) -> Bool {
+  singer.air == air and singer.activity is :singing(0)
+}
+
+pub fn Singer.cue(edit self) {
+  claim takes_cue(old self, self)
 
   if @is_singing() { @activity = :breathing(breath_ticks) }
 }
 
 // Passes one tick. `share` is this singer's part of the sound that's missing from their note.
 pub fn Singer.advance(edit self, level: Level, share: Size) -> Voice {
-  claim match old @activity {
-    :singing(_) => result is :sang(effort) and effort > 0 and @air == old @air - effort
-    :breathing(_) => result == :breathed and @air >= old @air
-    :gasping(_) => result == :gasped and @air >= old @air
-  }
-
+  claim passes_tick(old self, result, self)
   claim result.volume() <= level + share
   claim if (old self).is_singing() { result.volume() >= min(level, old @air) }
 
