@@ -41,15 +41,15 @@ pub fn Choir.new() -> Choir {
   Choir { singers }
 }
 
-pub fn Choir.cue(edit self, seat: Seat) {
-  claim not @singers[seat].is_singing()
-  claim takes_cue((old @singers)[seat], @singers[seat])
-  claim every other in 0..singer_count {
-    @singers[other].air == (old @singers)[other].air
-      and if other != seat or not (old @singers)[other].is_singing() {
-        @singers[other] == (old @singers)[other]
-      }
+// A cue reaches its own singer, and nobody else.
+pub spec fn cues_seat(before: Choir, seat: Seat, after: Choir) -> Bool {
+  takes_cue(before.singers[seat], after.singers[seat]) and every other in 0..singer_count {
+    other == seat or after.singers[other] == before.singers[other]
   }
+}
+
+pub fn Choir.cue(edit self, seat: Seat) {
+  claim cues_seat(old self, seat, self)
 
   @singers[seat].cue()
 }
@@ -84,37 +84,63 @@ fn Choir.share_of_gap(self, chord: Chord, seat: Seat) -> Size {
   if @holding(chord, note, seats[..seat]) < split.left_over { split.even + 1 } else { split.even }
 }
 
-// Sings one tick.
-pub fn Choir.sing(edit self, chord: Chord) -> Sample {
-  claim result.chord == chord
-
-  // A note sounds just while someone who is assigned to it has air and is singing.
-  claim every note: Pitch {
-    (result.note_volume(note) > 0) == any seat in 0..singer_count {
-      chord.notes[seat] == note
-        and (old @singers)[seat].air > 0
-        and (old @singers)[seat].is_singing()
+// A note sounds just while someone who is assigned to it has air and is singing.
+spec fn sounds_held_notes(before: Choir, sample: Sample) -> Bool {
+  every note: Pitch {
+    (sample.note_volume(note) > 0) == any seat in 0..singer_count {
+      sample.chord.notes[seat] == note
+        and before.singers[seat].air > 0
+        and before.singers[seat].is_singing()
     }
   }
+}
 
-  // Nobody sings above the written level unless there's a gap on their own note.
-  claim every seat in 0..singer_count {
-    if result.voices[seat].volume() > chord.level {
+// Nobody sings above the written level unless there's a gap on their own note.
+spec fn covers_own_note_only(before: Choir, sample: Sample) -> Bool {
+  notes = sample.chord.notes
+  every seat in 0..singer_count {
+    if sample.voices[seat].volume() > sample.chord.level {
       any other in seats {
-        chord.notes[other] == chord.notes[seat] and not (old @singers)[other].is_singing()
+        notes[other] == notes[seat] and not before.singers[other].is_singing()
       }
     }
   }
+}
 
-  // Each voice is what that singer did, and accounts for their air.
-  claim every seat in 0..singer_count {
-    passes_tick((old @singers)[seat], result.voices[seat], @singers[seat])
+// Whoever is singing gives at least the written level, or else the last of their air.
+spec fn nobody_holds_back(before: Choir, sample: Sample) -> Bool {
+  every seat, singer in before.singers {
+    if singer.is_singing() {
+      sample.voices[seat].volume() >= min(sample.chord.level, singer.air)
+    }
   }
+}
 
-  // Covering never makes a note louder than it's written.
-  claim every note: Pitch {
-    result.note_volume(note) <= chord.level * chord.singers_on(note)
+spec fn no_note_is_too_loud(sample: Sample) -> Bool {
+  every note: Pitch {
+    sample.note_volume(note) <= sample.chord.level * sample.chord.singers_on(note)
   }
+}
+
+// Each voice is what that singer did, and accounts for their air.
+spec fn accounts_for_air(before: Choir, sample: Sample, after: Choir) -> Bool {
+  every seat in 0..singer_count {
+    passes_tick(before.singers[seat], sample.voices[seat], after.singers[seat])
+  }
+}
+
+// All the rules of one tick.
+pub spec fn sings_tick(before: Choir, sample: Sample, after: Choir) -> Bool {
+  sounds_held_notes(before, sample)
+    and covers_own_note_only(before, sample)
+    and nobody_holds_back(before, sample)
+    and no_note_is_too_loud(sample)
+    and accounts_for_air(before, sample, after)
+}
+
+pub fn Choir.sing(edit self, chord: Chord) -> Sample {
+  claim result.chord == chord
+  claim sings_tick(old self, result, self)
 
   spec before = self
   shares = seats.map(seat => @share_of_gap(chord, seat))

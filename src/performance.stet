@@ -1,5 +1,5 @@
 // The choir sings a score from start to end, while the player cues breaths.
-import ./choir { Choir }
+import ./choir { Choir, cues_seat, sings_tick }
 import ./chord { Seat }
 import ./recording { Recording }
 import ./score { Score }
@@ -14,7 +14,13 @@ pub type Performance {
   claim @recording.samples.size <= @score.chords.size
   claim every tick, sample in @recording.samples { sample.chord == @score.chords[tick] }
 
+pub spec fn Performance.is_fresh(self) -> Bool {
+  @now() == 0 and @breaths == 0 and every singer in @choir.singers { singer.is_rested() }
+}
+
 pub fn Performance.new(take score: Score) -> Performance {
+  claim result.score == score and result.is_fresh()
+
   Performance { score, choir: Choir.new(), recording: Recording.new() }
 }
 
@@ -23,13 +29,34 @@ pub fn Performance.now(self) -> Size { @recording.samples.size }
 
 pub fn Performance.is_over(self) -> Bool { @now() == @score.length() }
 
+// A cue takes no time, and is counted just if it starts a breath.
+pub spec fn is_cued(before: Performance, seat: Seat, after: Performance) -> Bool {
+  new_breaths = if before.choir.singers[seat].activity is :singing(_) { 1 } else { 0 }
+  cues_seat(before.choir, seat, after.choir)
+    and after.breaths == before.breaths + new_breaths
+    and after.recording == before.recording
+    and after.score == before.score
+}
+
 pub fn Performance.cue(edit self, seat: Seat) {
+  claim is_cued(old self, seat, self)
+
   if @choir.singers[seat].is_singing() { @breaths += 1 }
   @choir.cue(seat)
 }
 
+// The choir has sung one tick by the rules, and just that has been added to the recording.
+pub spec fn is_one_tick_on(before: Performance, after: Performance) -> Bool {
+  after.recording.samples.last() is some(sample)
+    and after.recording.samples == before.recording.samples + [sample]
+    and sings_tick(before.choir, sample, after.choir)
+    and after.breaths == before.breaths
+    and after.score == before.score
+}
+
 pub fn Performance.advance(edit self) {
   require not @is_over()
+  claim is_one_tick_on(old self, self)
 
   @recording.add(@choir.sing(@score.chords[@now()]))
 }
