@@ -27,7 +27,14 @@ pub data Sample { chord: Chord, voices: [Voice; singer_count] }
 
 pub fn Sample.volume(self) -> Int { @voices.sum(voice => voice.volume()) }
 
-pub fn Sample.note_volume(self, note: Pitch) -> Int { seats.sum(seat => @volume_on(note, seat)) }
+pub fn Sample.note_volume(self, note: Pitch) -> Int {
+  claim result == seats.sum(seat => match @voices[seat] {
+    :sang(effort) if @chord.notes[seat] == note => effort
+    else => 0
+  })
+
+  seats.sum(seat => @volume_on(note, seat))
+}
 
 fn Sample.volume_on(self, note: Pitch, seat: Seat) -> Effort {
   if @chord.notes[seat] == note { @voices[seat].volume() } else { 0 }

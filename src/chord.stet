@@ -8,6 +8,9 @@ pub type Seat = Int where 0 <= it < singer_count
 
 pub const seats: [Seat; singer_count] = [0, 1, 2, 3, 4, 5, 6, 7, 8, 9, 10, 11]
 
+// The code and its claims both go through this list, so neither would notice a missing seat.
+claim every seat in 0..singer_count { seats[seat] == seat }
+
 // The pieces use only the white notes.
 pub type Pitch =
   | e2
@@ -44,6 +47,14 @@ pub data Chord { notes: [Pitch; singer_count], level: Level }
 // The volume of the whole choir, as it's written.
 pub fn Chord.volume(self) -> Int { @level * singer_count }
 
-pub fn Chord.singers_on(self, note: Pitch) -> Int { seats.count(seat => @notes[seat] == note) }
+pub fn Chord.singers_on(self, note: Pitch) -> Int {
+  claim result == @notes.count_of(note)
 
-pub fn Chord.is_solo(self, seat: Seat) -> Bool { @singers_on(@notes[seat]) == 1 }
+  seats.count(seat => @notes[seat] == note)
+}
+
+pub fn Chord.is_solo(self, seat: Seat) -> Bool {
+  claim result == every other in 0..singer_count { other == seat or @notes[other] != @notes[seat] }
+
+  @singers_on(@notes[seat]) == 1
+}
