@@ -1,6 +1,6 @@
 // Where the player is in the game, and what they can do there.
 import ./chord { Seat }
-import ./performance { Performance, Rating }
+import ./performance { Performance, Rating, is_cued, is_one_tick_on }
 import ./repertoire { Piece }
 
 // The choir is `waiting` before the first beat, and during a pause.
@@ -20,6 +20,16 @@ pub type App {
   pub readonly performance: Performance,
   pub readonly best: Map<(Piece, Tempo), Rating> = Map(),
 }
+  claim match @phase {
+    :menu => true
+    :waiting | :singing => not @performance.is_over()
+    :review(selected) =>
+      @performance.is_over() and selected < max(@performance.recording.incidents.size, 1)
+  }
+
+  // Nothing else that the player does can touch the choir, the recording or the best results.
+  claim every method except [take_stage, cue, tick] { @performance == old @performance }
+  claim every method except [tick] { identical(@best, old @best) }
 
 pub fn App.new() -> App {
   App { performance: Performance.new(Piece.first_breath.score()) }
@@ -37,6 +47,8 @@ pub fn App.open_menu(edit self) { @phase = :menu }
 
 // Readies a rested choir at the start of the piece.
 pub fn App.take_stage(edit self) {
+  claim @phase == :waiting and @performance.is_fresh()
+
   @performance = Performance.new(@piece.score())
   @phase = :waiting
 }
@@ -50,10 +62,40 @@ pub fn App.pause(edit self) {
 }
 
 pub fn App.cue(edit self, seat: Seat) {
+  claim if old @phase == :singing {
+    is_cued(old @performance, seat, @performance)
+  } else {
+    identical(self, old self)
+  }
+
   if @phase == :singing { @performance.cue(seat) }
 }
 
 pub fn App.tick(edit self) {
+  claim if old @phase == :singing {
+    is_one_tick_on(old @performance, @performance)
+      and @phase == if @performance.is_over() { :review(0) } else { :singing }
+  } else {
+    identical(self, old self)
+  }
+
+  // A best result changes just when its piece is finished at its tempo, and it's beaten.
+  claim every key: (Piece, Tempo) {
+    was = (old @best).get(key)
+    is_finished =
+      key == (old @piece, old @tempo) and old @phase == :singing and @performance.is_over()
+    if is_finished and (was is none or (was is some(best) and @performance.rating().beats(best))) {
+      @best.get(key) == @performance.rating()
+    } else {
+      @best.get(key) == was
+    }
+  }
+
+  // Nobody loses a result that they've earned.
+  claim every key, was in old @best {
+    @best.get(key) is some(best) and best.percent_clean >= was.percent_clean
+  }
+
   if @phase != :singing { return }
   @performance.advance()
   if not @performance.is_over() { return }

@@ -65,12 +65,20 @@ pub data Rating { percent_clean: Int, breaths: Size }
 
 pub fn Performance.rating(self) -> Rating {
   require @is_over()
+  claim result.breaths == @breaths and result.percent_clean == @recording.percent_clean()
 
   Rating { percent_clean: @recording.percent_clean(), breaths: @breaths }
 }
 
 // Fewer breaths break a tie, so reading the gauges beats going round the choir by rote.
 pub fn Rating.beats(self, other: Rating) -> Bool {
+  claim result
+    == if @percent_clean == other.percent_clean {
+      @breaths < other.breaths
+    } else {
+      @percent_clean > other.percent_clean
+    }
+
   (@percent_clean, -@breaths) > (other.percent_clean, -other.breaths)
 }
 

@@ -238,6 +238,24 @@ test "the menu keeps the best result for each piece and tempo" {
   expect not game.screen().contains("best")
 }
 
+test "a cleaner result replaces the best, and so does one as clean with fewer breaths" {
+  var game = Game.on_stage()
+  game.finish(_ => none)
+  game.press(escape)
+  expect game.row_with("First Breath").ends_with("% clean in 0 breaths")
+
+  game.press("\r 1")  // Ada's lungs are full, so this breath is wasted.
+  game.finish(conductor.next_cue)
+  breaths = game.app.performance.breaths
+  game.press(escape)
+  expect game.row_with("First Breath").ends_with("best: 100% clean in {breaths} breaths")
+
+  game.press("\r")
+  game.finish(conductor.next_cue)
+  game.press(escape)
+  expect game.row_with("First Breath").ends_with("best: 100% clean in {breaths - 1} breaths")
+}
+
 test "Esc pauses, then leaves the piece, and then quits" {
   var game = Game.after_keys("\r {escape}")
   expect game.app.phase == :waiting
