@@ -13,8 +13,16 @@ fn incidents_in(piece: Piece, player: fn(Performance) -> Seat?) -> List<Incident
   performance.recording.incidents
 }
 
-test "every piece can be sung without a fault" {
-  expect incidents_in(each(Piece.all), conductor.next_cue) == []
+test "every piece can be sung without a fault, with four ticks or more between keys" {
+  var cued_at = List<Int>()
+  incidents = incidents_in(each(Piece.all), performance => {
+    cue = conductor.next_cue(performance)
+    if cue is not none { cued_at.push(performance.now()) }
+    cue
+  })
+
+  expect incidents == []
+  for index in 1..cued_at.size { expect cued_at[index] - cued_at[index - 1] >= 4 }
 }
 
 test "no piece sings itself" { expect incidents_in(each(Piece.all), _ => none).size >= 8 }

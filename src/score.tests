@@ -32,3 +32,7 @@ test "swells, hushes and divisions are marked where they begin" {
     Marking { tick: 30, text: "join, hush to pp" },
   ]
 }
+
+test "singing costs from 4 units a tick at pp to 14 at ff" {
+  expect Dynamic.all.map(dynamic => levels([one_beat(dynamic)])[0]) == [4, 6, 8, 10, 12, 14]
+}
