@@ -1,61 +1,10 @@
 // These tests play the game through its keys and its screen, with no terminal.
-import extra/tui { Frame }
 import ./chord { Seat }
 import ./conductor
 import ./fault { Kind, faults_in }
+import ./game { Game, down, escape, left, right, up }
 import ./paint
-import ./performance { Performance }
 import ./repertoire { Piece }
-
-const escape = "\x1b"
-const up = "\x1b[A"
-const down = "\x1b[B"
-const right = "\x1b[C"
-const left = "\x1b[D"
-
-data Game { app: App, session: ui.Session }
-
-fn Game.after_keys(keys: Str) -> Game {
-  var game = Game { app: App.new(), session: ui.Session.new((80, 24)) }
-  game.press(keys)
-  game
-}
-
-fn Game.on_stage() -> Game { Game.after_keys("\r") }
-
-fn Game.frame(edit self) -> Frame {
-  @session.render((edit provider) => with ui.View = edit provider { show(edit @app) })
-}
-
-fn Game.screen(edit self) -> Text { @frame().text() }
-
-fn Game.row_with(edit self, text: Str) -> Text {
-  screen = @screen()
-  screen.lines().first_where(line => line.contains(text)) else panic("no {text} in {screen}")
-}
-
-fn Game.press(edit self, keys: Str) {
-  @session.send_keys(keys, uses_alt: false)
-  _ = @screen()
-}
-
-fn Game.wait(edit self, ticks: Size) {
-  for _ in 0..ticks {
-    @session.advance(100ms)
-    _ = @screen()
-  }
-}
-
-// Sings the rest of the piece without drawing it.
-fn Game.finish(edit self, player: fn(Performance) -> Seat?) {
-  @app.resume()
-  while @app.phase == :singing {
-    if player(@app.performance) is some(seat) { @app.cue(seat) }
-    @app.tick()
-  }
-
-  _ = @screen()
-}
 
 test "nothing happens before the start, or during a pause" {
   var game = Game.on_stage()

@@ -1,0 +1,57 @@
+// Lets a test play the game through its keys and its screen, with no terminal.
+import extra/term_ui as ui
+import extra/tui { Frame }
+import ./app { App }
+import ./chord { Seat }
+import ./performance { Performance }
+import ./view
+
+pub const escape = "\x1b"
+pub const up = "\x1b[A"
+pub const down = "\x1b[B"
+pub const right = "\x1b[C"
+pub const left = "\x1b[D"
+
+pub data Game { app: App, session: ui.Session }
+
+pub fn Game.after_keys(keys: Str) -> Game {
+  var game = Game { app: App.new(), session: ui.Session.new((80, 24)) }
+  game.press(keys)
+  game
+}
+
+pub fn Game.on_stage() -> Game { Game.after_keys("\r") }
+
+pub fn Game.frame(edit self) -> Frame {
+  @session.render((edit provider) => with ui.View = edit provider { view.show(edit @app) })
+}
+
+pub fn Game.screen(edit self) -> Text { @frame().text() }
+
+pub fn Game.row_with(edit self, text: Str) -> Text {
+  screen = @screen()
+  screen.lines().first_where(line => line.contains(text)) else panic("no {text} in {screen}")
+}
+
+pub fn Game.press(edit self, keys: Str) {
+  @session.send_keys(keys, uses_alt: false)
+  _ = @screen()
+}
+
+pub fn Game.wait(edit self, ticks: Size) {
+  for _ in 0..ticks {
+    @session.advance(100ms)
+    _ = @screen()
+  }
+}
+
+// Sings the rest of the piece without drawing it.
+pub fn Game.finish(edit self, player: fn(Performance) -> Seat?) {
+  @app.resume()
+  while @app.phase == :singing {
+    if player(@app.performance) is some(seat) { @app.cue(seat) }
+    @app.tick()
+  }
+
+  _ = @screen()
+}
