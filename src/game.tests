@@ -4,6 +4,7 @@ import extra/tui { Frame }
 import ./app { App }
 import ./chord { Seat }
 import ./performance { Performance }
+import ./repertoire { Piece }
 import ./view
 
 pub const escape = "\x1b"
@@ -21,6 +22,12 @@ pub fn Game.after_keys(keys: Str) -> Game {
 }
 
 pub fn Game.on_stage() -> Game { Game.after_keys("\r") }
+
+pub fn Game.singing(piece: Piece, columns: Int = 80, rows: Int = 24) -> Game {
+  var game = Game.after_keys("{down.repeat(Int(piece))}\r ")
+  game.session.resize((columns, rows))
+  game
+}
 
 pub fn Game.frame(edit self) -> Frame {
   @session.render((edit provider) => with ui.View = edit provider { view.show(edit @app) })
@@ -45,13 +52,18 @@ pub fn Game.wait(edit self, ticks: Size) {
   }
 }
 
-// Sings the rest of the piece without drawing it.
-pub fn Game.finish(edit self, player: fn(Performance) -> Seat?) {
-  @app.resume()
-  while @app.phase == :singing {
+// Sings for this many ticks, or to the end of the piece, without drawing it.
+pub fn Game.skip(edit self, ticks: Size, player: fn(Performance) -> Seat?) {
+  for _ in 0..ticks {
+    if @app.phase != :singing { return }
     if player(@app.performance) is some(seat) { @app.cue(seat) }
     @app.tick()
   }
+}
 
+// Sings the rest of the piece without drawing it.
+pub fn Game.finish(edit self, player: fn(Performance) -> Seat?) {
+  @app.resume()
+  @skip(@app.performance.score.length(), player)
   _ = @screen()
 }
