@@ -16,7 +16,7 @@ const note_column = 32
 const note_colors: [u8; 8] = [75, 141, 79, 211, 253, 150, 176, 37]
 
 // What would become of a singer who had no more cues, and nobody to cover for.
-type Forecast = away | sings | runs_out | out_of_air
+type Forecast = away | sings | out_of_air
 
 pub fn column_of(tick: Size, now: Size) -> Int {
   now_column + tick / ticks_per_column - now / ticks_per_column
@@ -25,9 +25,10 @@ pub fn column_of(tick: Size, now: Size) -> Int {
 pub fn draw(edit frame: Frame, top: Int, performance: Performance) {
   now = performance.now()
   ahead = performance.score.chords[now..].first_items(frame.columns * ticks_per_column)
+  forecasts = performance.choir.singers.map(singer => forecast(singer, ahead))
   for seat in seats {
     row = top + roster.row_of(seat)
-    for offset, outlook in forecast(performance.choir.singers[seat], ahead) {
+    for offset, outlook in forecasts[seat] {
       (glyph, style) = lane_cell(outlook, note_style(ahead[offset], seat))
       frame.put(column_of(now + offset, now), row, glyph, style)
     }
@@ -40,6 +41,13 @@ pub fn draw(edit frame: Frame, top: Int, performance: Performance) {
   }
 
   draw_notes(edit frame, note_column, top, ahead[0], solo_label: "")
+
+  // These come last. A label scrolls along with a ×, and so would hide it until it was too late.
+  for seat in seats {
+    if forecasts[seat].find(:out_of_air) is some(offset) {
+      frame.put(column_of(now + offset, now), top + roster.row_of(seat), "×", paint.alarm)
+    }
+  }
 }
 
 fn forecast(current: Singer, chords: [Chord]) -> List<Forecast> {
@@ -49,8 +57,6 @@ fn forecast(current: Singer, chords: [Chord]) -> List<Forecast> {
     if singer.air == 0 { break }
   }
 
-  // A whole column's worth, since only the last tick in a column is seen.
-  outlooks.grow_to(min(outlooks.size + ticks_per_column, chords.size), :runs_out)
   outlooks.grow_to(chords.size, :out_of_air)
   outlooks
 }
@@ -59,7 +65,6 @@ fn lane_cell(outlook: Forecast, style: Style) -> (Str, Style) {
   match outlook {
     :away => ("·", paint.faint)
     :sings => ("━", style)
-    :runs_out => ("×", paint.alarm)
     :out_of_air => ("╌", Style { ..style, dim: true })
   }
 }
