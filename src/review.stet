@@ -52,12 +52,23 @@ fn chart_width(frame: Frame) -> Size { frame.columns - chart_column - 1 }
 
 // The first tick that a column shows, and the tick after its last.
 fn ticks_in(column: Size, width: Size, length: Size) -> (Size, Size) {
+  claim if column < width and length > 0 { result.0 < result.1 <= length }
+
   start = column * length / width
   (start, max(start + 1, (column + 1) * length / width))
 }
 
 // A column that shows this tick. There always is one, so no fault can fall between two columns.
-fn column_of(tick: Size, width: Size, length: Size) -> Size { ((tick + 1) * width - 1) / length }
+fn column_of(tick: Size, width: Size, length: Size) -> Size {
+  require tick < length and width > 0
+  claim if ticks_in(result, width, length) returns (start, end) {
+    result < width and start <= tick < end
+  }
+
+  column = ((tick + 1) * width - 1) / length
+  prove column * length < (tick + 1) * width <= (column + 1) * length
+  column
+}
 
 fn draw_trace(edit frame: Frame, chart: Chart, recording: Recording) {
   for dynamic in Dynamic.all {
