@@ -85,3 +85,8 @@ test "a silence is shaded up to the written volume, beside the name of that volu
   top = screen.find_row("  pp")
   expect screen.rows[top - 1..top + 4].map(row => row[11].glyph) == [' ', '░', '░', '░', '○']
 }
+
+test "each kind of fault has a color of its own in the trace" {
+  colors = Kind.all.map(kind => paint.fault_style(kind).color) + [paint.good.color]
+  expect colors.all(color => colors.count(other => other == color) == 1)
+}

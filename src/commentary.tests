@@ -1,0 +1,45 @@
+import ./chord { Chord }
+import ./fault { Fault }
+
+const notes: [Pitch; 12] = [:c5, :c5, :c5, :e4, :e4, :e4, :e4, :e4, :e4, :e4, :e4, :c3]
+
+// Describes each incident of the fault. A tick has a letter for each singer: b if they breathed, g
+// if they gasped, and a dot if they sang what's written.
+fn descriptions(fault: Fault, ticks: [Str]) -> List<Text> {
+  var recording = Recording.new()
+  for tick in ticks {
+    var voices = [Voice.sang(8); 12]
+    for seat in seats {
+      if tick[seat] == 'b' { voices[seat] = :breathed }
+      if tick[seat] == 'g' { voices[seat] = :gasped }
+    }
+
+    recording.add(Sample { chord: Chord { notes, level: 8 }, voices })
+  }
+
+  recording.incidents
+    .filter(incident => incident.fault == fault)
+    .map(incident => describe(incident, recording))
+}
+
+test "only those who were away from that note, at that time, are named" {
+  ticks = [
+    "g..b.......g", "............", ".bb.g......b", "............", ".g..........", ".gb.........",
+  ]
+  expect descriptions(:scramble(:c5), ticks) == [
+    "Scramble on C5: Ada gasped",
+    "Scramble on C5: Bea, Cleo breathed",
+    "Scramble on C5: Bea gasped; Cleo breathed",
+  ]
+  expect descriptions(:hole(:c3), ticks) == ["Hole in C3: Lev gasped", "Hole in C3: Lev breathed"]
+}
+
+test "more than three singers are counted, and not named" {
+  expect descriptions(:scramble(:e4), ["...gggbbbb.."])
+    == ["Scramble on E4: Dara, Esme, Fay gasped; 4 singers breathed"]
+}
+
+test "a lurch is described at its worst" {
+  expect descriptions(:lurch, ["b..b........", "b..bg.......", "...bg......."])
+    == ["Lurch to 75% volume, with 3 singers away"]
+}
