@@ -35,3 +35,10 @@ test "it says so if there's no terminal" {
   Terminal.attached = false
   expect main() == 1 and Log.lines.any(line => line.contains("can't use the terminal"))
 }
+
+test "a cue just after Esc doesn't swallow the Esc" {
+  run_as_written()
+  Stdin.after(1s, "\x1bq")
+  Stdin.after(2s, "\x03")
+  expect main() == 0
+}

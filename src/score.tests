@@ -36,3 +36,8 @@ test "swells, hushes and divisions are marked where they begin" {
 test "singing costs from 4 units a tick at pp to 14 at ff" {
   expect Dynamic.all.map(dynamic => levels([one_beat(dynamic)])[0]) == [4, 6, 8, 10, 12, 14]
 }
+
+test "even the smallest swell or hush is marked" {
+  score = Score.new([one_beat(:p), one_beat(:mp), one_beat(:p)])
+  expect score.markings.map(marking => marking.text) == ["swell to mp", "hush to p"]
+}

@@ -239,3 +239,32 @@ test "the verdict owns up to a single hole" {
   game.finish(conductor.next_cue)
   expect game.screen().contains("1 hole ") and game.screen().contains("the chord broke")
 }
+
+test "the arrows go round the pieces and tempos, and the menu highlights the choice" {
+  (keys, piece, tempo) = each(
+    ("", "First Breath", "steady"),
+    ("{down}{right}", "Tides", "brisk"),
+    ("{up}{left}", "The Endless Chord", "slow"),
+    ("{up}{down}{left}{left}", "First Breath", "brisk"),
+  )
+  var game = Game.after_keys(keys)
+  highlighted = ui.highlighted_text(game.frame())
+  expect highlighted.lines().map(line => line.trim()) == [piece, tempo]
+}
+
+test "Space or Enter takes the stage, and either starts the singing" {
+  expect Game.after_keys(each(" ", "\r") + each(" ", "\r")).app.phase == :singing
+}
+
+test "left and right step through the review too" {
+  var game = Game.on_stage()
+  game.finish(_ => none)
+  game.press("{right}{right}{left}")
+  expect game.app.phase == :review(1)
+}
+
+test "Esc quits from a window that's too small" {
+  var game = Game.singing(:first_breath, columns: 79)
+  game.press(escape)
+  expect game.session.has_quit()
+}

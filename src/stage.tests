@@ -1,0 +1,33 @@
+import ./game { Game }
+
+test "the alert explains the worst recent fault, and the newest if two are as bad" {
+  (later_cues, message) = each(("qwe", "Hole in E4"), ("qw", "Hole in C5"))
+  var game = Game.after_keys("\r 123")
+  game.wait(3)
+  game.press(later_cues)
+  game.wait(3)
+  expect game.screen().lines()[22].starts_with(" {message}")
+}
+
+test "the alert stays for two seconds after a fault ends" {
+  var game = Game.after_keys("\r 123")
+  game.wait(12 + 19)
+  expect game.screen().contains("Hole in C5")
+  game.wait(1)
+  expect not game.screen().contains("Hole in C5")
+}
+
+test "a pause says so, and how much has been sung" {
+  var game = Game.singing(:first_breath)
+  game.skip(90, _ => none)
+  game.press(" ")
+  expect game.screen().contains("First Breath  25%") and game.screen().contains("Paused.")
+}
+
+test "a marking goes once it has passed the singers" {
+  var game = Game.singing(:first_breath)
+  game.skip(81, _ => none)
+  expect game.row_with("Sopranos").contains("┃swell to p")
+  game.skip(9, _ => none)
+  expect game.row_with("Sopranos").words().list() == ["Sopranos", "┃"]
+}
