@@ -22,6 +22,8 @@
 - A singer's cover grows by one unit a tick, up to twice the written level and never past 20 in all. It stops at once when the gap closes. So breaths that start together, or that span a division, can cause a lurch.
 - A fault that carries on from one tick to the next, on the same note, is counted once.
 - "% clean" is the share of ticks with no fault, rounded down. The best result for each piece and tempo is the cleanest, and then the one with the fewest cued breaths. It's kept until the program ends.
+- A singer's key lights up when they're singing with less than 400 units, and their gauge turns red below 200.
+- Where a column of a volume trace stands for several ticks, it shows the one that fell furthest short.
 - A × is drawn over any label that it falls on, so it's never hidden.
 - Capital letters cue singers too.
 - A window that's smaller than 80 by 24 pauses the piece.
