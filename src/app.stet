@@ -32,6 +32,8 @@ pub type App {
   claim every method except [tick] { identical(@best, old @best) }
 
 pub fn App.new() -> App {
+  claim result.best.is_empty()
+
   App { performance: Performance.new(Piece.first_breath.score()) }
 }
 

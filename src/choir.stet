@@ -163,6 +163,10 @@ pub fn Choir.sing(edit self, chord: Chord) -> Sample {
     adds_up(before, sample, note, before.split_gap(chord, note), singer_count)
   }
 
+  // Taking the rules one at a time keeps the proof quick.
+  prove accounts_for_air(before, sample, self) and nobody_holds_back(before, sample)
+  prove sounds_held_notes(before, sample)
+  prove covers_own_note_only(before, sample)
   sample
 }
 

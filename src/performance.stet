@@ -27,7 +27,11 @@ pub fn Performance.new(take score: Score) -> Performance {
 // The tick that will be sung next.
 pub fn Performance.now(self) -> Size { @recording.samples.size }
 
-pub fn Performance.is_over(self) -> Bool { @now() == @score.length() }
+pub fn Performance.is_over(self) -> Bool {
+  claim result == (@recording.samples.size == @score.chords.size)
+
+  @now() == @score.length()
+}
 
 // A cue takes no time, and is counted just if it starts a breath.
 pub spec fn is_cued(before: Performance, seat: Seat, after: Performance) -> Bool {

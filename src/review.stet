@@ -65,9 +65,7 @@ fn column_of(tick: Size, width: Size, length: Size) -> Size {
     result < width and start <= tick < end
   }
 
-  column = ((tick + 1) * width - 1) / length
-  prove column * length < (tick + 1) * width <= (column + 1) * length
-  column
+  ((tick + 1) * width - 1) / length
 }
 
 fn draw_trace(edit frame: Frame, chart: Chart, recording: Recording) {
