@@ -43,3 +43,8 @@ test "notes run from high to low, so those who share one are neighbors" {
     for seat in 1..12 { expect Int(chord.notes[seat - 1]) >= Int(chord.notes[seat]) }
   }
 }
+
+test "The Endless Chord says divide at beat 81, where every pair is split up" {
+  score = Piece.endless_chord.score()
+  expect score.markings.first_where(marking => marking.tick == 800)?.text == "divide, hush to p"
+}
