@@ -41,3 +41,36 @@ test "even the smallest swell or hush is marked" {
   score = Score.new([one_beat(:p), one_beat(:mp), one_beat(:p)])
   expect score.markings.map(marking => marking.text) == ["swell to mp", "hush to p"]
 }
+
+// A few notes are enough for every way that a section can divide, and make sharing likely.
+type Part = Int where 0 <= it <= 3
+
+fn voicing(parts: [Part; 12]) -> [Pitch; 12] {
+  var notes = unison
+  for seat, part in parts.sorted() { notes[seat] = Pitch.all[20 - part] }
+  notes
+}
+
+test "every division of a section is marked, and no marking is made up" (
+  first: [Part; 12],
+  second: [Part; 12],
+) {
+  (before, after) = (voicing(first), voicing(second))
+  var singers_part = false, section_parts = false, singers_meet = false
+  for a in 0..12 {
+    for b in 0..a {
+      if before[a] != before[b] and after[a] == after[b] { singers_meet = true }
+      if before[a] == before[b] and after[a] != after[b] {
+        singers_part = true
+        if a / 3 == b / 3 { section_parts = true }
+      }
+    }
+  }
+
+  score = Score.new([one_beat(:p, before), one_beat(:p, after)])
+  words = score.markings.map(marking => marking.text)
+  if section_parts { expect words == ["divide"] }
+  expect words.is_empty()
+    or (words == ["divide"] and singers_part)
+    or (words == ["join"] and singers_meet)
+}
