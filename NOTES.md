@@ -20,6 +20,7 @@
 - A breath takes 12 ticks, however much air is left, and fills the lungs. Another cue during it is ignored, and so is a cue during a pause.
 - The sound that's missing from a note is shared evenly among those who still hold it. Odd units go to those who are highest on the screen.
 - A singer's cover grows by one unit a tick, up to twice the written level and never past 20 in all. It stops at once when the gap closes. So breaths that start together, or that span a division, can cause a lurch.
+- The score says "divide" wherever the chord gains notes, or two singers of one section stop sharing a note. Otherwise it says "join" if the chord loses notes.
 - A fault that carries on from one tick to the next, on the same note, is counted once.
 - "% clean" is the share of ticks with no fault, rounded down. The best result for each piece and tempo is the cleanest, and then the one with the fewest cued breaths. It's kept until the program ends.
 - A singer's key lights up when they're singing with less than 400 units, and their gauge turns red below 200.

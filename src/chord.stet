@@ -2,6 +2,7 @@
 import ./singer { Level }
 
 pub const singer_count = 12
+pub const section_size = 3
 
 // A singer's position in the choir, from the first soprano to the last bass.
 pub type Seat = Int where 0 <= it < singer_count

@@ -1,7 +1,7 @@
 // The left of the stage: each singer's key, name and lung gauge.
 import extra/tui { Frame, Style }
 import ./choir { Choir, members }
-import ./chord { Seat, seats, singer_count }
+import ./chord { Seat, seats, section_size, singer_count }
 import ./paint
 import ./singer { Singer }
 
@@ -9,7 +9,6 @@ import ./singer { Singer }
 pub const keys: [Char; singer_count] = ['1', '2', '3', 'q', 'w', 'e', 'a', 's', 'd', 'z', 'x', 'c']
 
 const sections: [Str; 4] = ["Sopranos", "Altos", "Tenors", "Basses"]
-const section_size = 3
 
 // Each section has a row for its heading, and one for each singer.
 pub const rows = singer_count + sections.size

@@ -1,5 +1,5 @@
 // A piece is written as passages, and played as one chord for each tick.
-import ./chord { Chord, Pitch, singer_count }
+import ./chord { Chord, Pitch, seats, section_size, singer_count }
 import ./singer { Level }
 
 pub const ticks_per_beat = 10
@@ -54,9 +54,22 @@ fn level_between(from: Level, to: Level, tick: Size, ticks: Size) -> Level {
 fn directions(previous: Passage, next: Passage) -> List<Text> {
   var words = List<Text>()
   more_notes = Set.of(next.notes).size - Set.of(previous.notes).size
-  if more_notes > 0 { words.push("divide") }
-  if more_notes < 0 { words.push("join") }
+  if more_notes > 0 or divides_a_section(previous, next) {
+    words.push("divide")
+  } else if more_notes < 0 {
+    words.push("join")
+  }
+
   if next.to.level > previous.to.level { words.push("swell to {next.to.name}") }
   if next.to.level < previous.to.level { words.push("hush to {next.to.name}") }
   words
+}
+
+// Whether two singers of one section stop sharing a note, as they can even if the chord shrinks.
+fn divides_a_section(previous: Passage, next: Passage) -> Bool {
+  seats.any(a => seats.any(b => {
+    a / section_size == b / section_size
+      and previous.notes[a] == previous.notes[b]
+      and next.notes[a] != next.notes[b]
+  }))
 }
