@@ -63,3 +63,13 @@ test "each singer has the key that README.md gives, and a gauge as long as their
   expect lines.map(line => line[2..3]).join("") == "123qweasdzxc"
   expect lines.map(line => line.count("▆")) == [11, 10, 12, 12, 13, 11, 11, 13, 12, 13, 12, 14]
 }
+
+test "a singer who was covering shows no cover once their solo arrives" {
+  var game = Game.singing(:thin_air)
+  game.skip(92, _ => none)
+  game.press("2")
+  game.wait(7)
+  expect game.row_with("Ada").contains("+3     ╭B4┃")
+  game.wait(1)
+  expect game.row_with("Ada").contains("       ◆E5┃")
+}
