@@ -1,5 +1,7 @@
 import ./chord { Chord, Pitch }
+import ./conductor
 import ./game { Game }
+import ./repertoire { Piece }
 import ./screen { Screen }
 
 const softest = Chord { notes: [Pitch.c4; 12], level: 1 }
@@ -72,4 +74,25 @@ test "a singer who was covering shows no cover once their solo arrives" {
   expect game.row_with("Ada").contains("+3     ╭B4┃")
   game.wait(1)
   expect game.row_with("Ada").contains("       ◆E5┃")
+}
+
+test "the cover that's shown is just the extra air that the notes beside it go on to cost" {
+  is_conducted = each(false, true)
+  var game = Game.singing(each(Piece.all))
+  while game.app.phase == :singing {
+    if is_conducted and conductor.next_cue(game.app.performance) is some(seat) {
+      game.app.cue(seat)
+    }
+
+    screen = game.screen()
+    before = game.app.performance.choir
+    level = game.app.performance.score.chords[game.app.performance.now()].level
+    game.app.tick()
+
+    for seat, line in screen.lines().filter(line => line.starts_with(" [")) {
+      extra = before.singers[seat].air - game.app.performance.choir.singers[seat].air - level
+      shown = line.words().first_where(word => word.starts_with("+")) else ""
+      expect shown == if extra > 0 { "+{extra}" } else { "" }
+    }
+  }
 }
