@@ -1,7 +1,7 @@
 // The left of the stage: each singer's key, name and lung gauge.
 import extra/tui { Frame, Style }
 import ./choir { Choir, members }
-import ./chord { Seat, seats, section_size, singer_count }
+import ./chord { Chord, Seat, seats, section_size, singer_count }
 import ./paint
 import ./singer { Singer }
 
@@ -25,11 +25,14 @@ const cell_fills: [Str; 7] = ["·", "▁", "▂", "▃", "▄", "▅", "▆"]
 
 pub fn row_of(seat: Seat) -> Int { seat + seat / section_size + 1 }
 
-pub fn draw(edit frame: Frame, top: Int, choir: Choir) {
+// `chord` is the one that's about to be sung.
+pub fn draw(edit frame: Frame, top: Int, choir: Choir, chord: Chord) {
   for index, section in sections {
     frame.put(1, top + index * (section_size + 1), section, paint.faint)
   }
 
+  var rehearsal = copy choir
+  voices = rehearsal.sing(chord).voices
   for seat in seats {
     singer = choir.singers[seat]
     row = top + row_of(seat)
@@ -38,7 +41,7 @@ pub fn draw(edit frame: Frame, top: Int, choir: Choir) {
     frame.put(1, row, "[{keys[seat]}]", key_style)
     frame.put(name_column, row, members[seat].name, paint.plain)
     frame.put(gauge_column, row, gauge(singer), style)
-    frame.put(status_column, row, status(singer), style)
+    frame.put(status_column, row, status(singer, extra: voices[seat].volume() - chord.level), style)
   }
 }
 
@@ -53,12 +56,12 @@ fn style_of(singer: Singer) -> Style {
   }
 }
 
-fn status(singer: Singer) -> Text {
+fn status(singer: Singer, extra: Int) -> Text {
   match singer.activity {
     :gasping(_) => "GASP!"
     :breathing(_) => "breath"
-    :singing(0) => if is_low(singer) { "low" } else { "" }
-    :singing(extra) => "+{extra}"
+    :singing(_) if extra > 0 => "+{extra}"
+    :singing(_) => if is_low(singer) { "low" } else { "" }
   }
 }
 

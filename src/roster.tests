@@ -15,7 +15,7 @@ fn with_air(air: Int) -> Choir {
 
 fn drawn(choir: Choir) -> Screen {
   var frame = Frame.new((32, rows))
-  draw(edit frame, 0, choir)
+  draw(edit frame, 0, choir, softest)
   Screen.of(frame)
 }
 

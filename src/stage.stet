@@ -27,7 +27,7 @@ pub fn draw(edit frame: Frame, app: App) {
   paint.tallies(edit frame, now_column, 0, performance.recording)
   draw_volume(edit frame, chart, performance)
   draw_markings(edit frame, choir_top, performance)
-  roster.draw(edit frame, choir_top, performance.choir)
+  roster.draw(edit frame, choir_top, performance.choir, performance.score.chords[performance.now()])
   lanes.draw(edit frame, choir_top, performance)
   for row in chart.top..message_row { frame.put(now_column - 1, row, "┃", paint.plain) }
 
