@@ -72,7 +72,12 @@ data Split { even: Size, left_over: Size }
 // Splits the sound that's missing from a note among those who still hold it.
 fn Choir.split_gap(self, chord: Chord, note: Pitch) -> Split {
   claim @holding(chord, note, seats) * (chord.level + result.even) + result.left_over
-    <= chord.singers_on(note) * chord.level
+      == chord.singers_on(note) * chord.level
+    or @holding(chord, note, seats) == 0
+  claim if @holding(chord, note, seats) > 0 {
+    chord.level + result.even == even_part(self, chord, note)
+  }
+
   claim if result.even + result.left_over > 0 {
     any seat in seats {
       chord.notes[seat] == note and not @singers[seat].is_singing()
@@ -86,6 +91,9 @@ fn Choir.split_gap(self, chord: Chord, note: Pitch) -> Split {
 }
 
 fn Choir.share_of_gap(self, chord: Chord, seat: Seat) -> Size {
+  spec part = even_part(self, chord, chord.notes[seat])
+  claim if @singers[seat].is_singing() { part <= chord.level + result <= part + 1 }
+
   note = chord.notes[seat]
   split = @split_gap(chord, note)
   if @holding(chord, note, seats[..seat]) < split.left_over { split.even + 1 } else { split.even }
@@ -123,16 +131,51 @@ spec fn nobody_holds_back(before: Choir, sample: Sample) -> Bool {
   }
 }
 
+// Whoever holds a note gives an even part of its written volume, or else all that they can.
+spec fn shares_each_note(before: Choir, sample: Sample) -> Bool {
+  chord = sample.chord
+  every seat in 0..singer_count {
+    part = even_part(before, chord, chord.notes[seat])
+    utmost = before.singers[seat].utmost(chord.level)
+    min(part, utmost) <= sample.voices[seat].volume() <= min(part + 1, utmost)
+  }
+}
+
+spec fn even_part(choir: Choir, chord: Chord, note: Pitch) -> Int {
+  holders =
+    seats.count(seat => chord.notes[seat] == note and choir.singers[seat].activity is :singing(_))
+  if holders == 0 { 0 } else { chord.level * chord.singers_on(note) / holders }
+}
+
+// Somebody holds the note, and all who do could have given more.
+spec fn has_effort_to_spare(before: Choir, sample: Sample, note: Pitch) -> Bool {
+  sample.note_volume(note) > 0 and every seat in 0..singer_count {
+    singer = before.singers[seat]
+    if sample.chord.notes[seat] == note and singer.is_singing() {
+      sample.voices[seat].volume() < singer.utmost(sample.chord.level)
+    }
+  }
+}
+
+spec fn no_note_sags_needlessly(before: Choir, sample: Sample) -> Bool {
+  every note: Pitch {
+    if has_effort_to_spare(before, sample, note) {
+      sample.note_volume(note) == sample.chord.level * sample.chord.singers_on(note)
+    }
+  }
+}
+
 spec fn no_note_is_too_loud(sample: Sample) -> Bool {
   every note: Pitch {
     sample.note_volume(note) <= sample.chord.level * sample.chord.singers_on(note)
   }
 }
 
-// Each voice is what that singer did, and accounts for their air.
+// Each voice is what that singer did, and accounts for their air and their cover.
 spec fn accounts_for_air(before: Choir, sample: Sample, after: Choir) -> Bool {
   every seat in 0..singer_count {
     passes_tick(before.singers[seat], sample.voices[seat], after.singers[seat])
+      and after.singers[seat].remembers(sample.voices[seat], sample.chord.level)
   }
 }
 
@@ -141,6 +184,8 @@ pub spec fn sings_tick(before: Choir, sample: Sample, after: Choir) -> Bool {
   sounds_held_notes(before, sample)
     and covers_own_note_only(before, sample)
     and nobody_holds_back(before, sample)
+    and shares_each_note(before, sample)
+    and no_note_sags_needlessly(before, sample)
     and no_note_is_too_loud(sample)
     and accounts_for_air(before, sample, after)
 }
@@ -157,8 +202,16 @@ pub fn Choir.sing(edit self, chord: Chord) -> Sample {
   }
 
   sample = Sample { chord, voices }
+  prove every seat in 0..singer_count {
+    voices[seat].volume()
+      == min(chord.level + shares[seat], before.singers[seat].utmost(chord.level))
+  }
+
+  prove shares_each_note(before, sample)
   prove every note: Pitch {
-    sample.note_volume(note) <= chord.level * chord.singers_on(note)
+    written = chord.level * chord.singers_on(note)
+    sample.note_volume(note) <= written
+      and (sample.note_volume(note) == written or not has_effort_to_spare(before, sample, note))
   } by {
     adds_up(before, sample, note, before.split_gap(chord, note), singer_count)
   }
@@ -170,20 +223,22 @@ pub fn Choir.sing(edit self, chord: Chord) -> Sample {
   sample
 }
 
-// If nobody sings more than their share, the first `count` seats add up to no more than theirs.
+// The first `count` seats sing no more than their shares, and no less if they have effort to spare.
 proof fn adds_up(choir: Choir, sample: Sample, note: Pitch, split: Split, count: Size) {
   spec chord = sample.chord
 
   require count <= singer_count
   require every seat in 0..singer_count {
     odd_unit = if choir.holding(chord, note, seats[..seat]) < split.left_over { 1 } else { 0 }
-    limit = if choir.singers[seat].is_singing() { chord.level + split.even + odd_unit } else { 0 }
-    chord.notes[seat] != note or sample.voices[seat].volume() <= limit
+    effort = min(chord.level + split.even + odd_unit, choir.singers[seat].utmost(chord.level))
+    chord.notes[seat] != note or sample.voices[seat].volume() == effort
   }
 
   spec holding = choir.holding(chord, note, seats[..count])
   spec sung = seats[..count].sum(seat => sample.volume_on(note, seat))
-  claim sung <= holding * (chord.level + split.even) + min(holding, split.left_over)
+  spec due = holding * (chord.level + split.even) + min(holding, split.left_over)
+  claim sung <= due
+  claim if has_effort_to_spare(choir, sample, note) { sung == due }
 
   if count > 0 { adds_up(choir, sample, note, split, count - 1) }
 }

@@ -75,6 +75,17 @@ spec fn comes_back(singer: Singer, air: Int) -> Bool {
   singer.air == air and singer.activity is :singing(0)
 }
 
+// The most that a singer can give to the next tick.
+pub spec fn Singer.utmost(self, level: Level) -> Int {
+  :singing(extra) = @activity else return 0
+  min(min(level + extra + 1, 2 * level), min(20, @air))
+}
+
+// Cover builds on what was really sung in the last tick, and starts from nothing after a breath.
+pub spec fn Singer.remembers(self, voice: Voice, level: Level) -> Bool {
+  if @activity is :singing(extra) { extra == max(voice.volume() - level, 0) } else { true }
+}
+
 pub fn Singer.cue(edit self) {
   claim takes_cue(old self, self)
 
@@ -84,7 +95,8 @@ pub fn Singer.cue(edit self) {
 // Passes one tick. `share` is this singer's part of the sound that's missing from their note.
 pub fn Singer.advance(edit self, level: Level, share: Size) -> Voice {
   claim passes_tick(old self, result, self)
-  claim result.volume() <= level + share
+  claim result.volume() == min(level + share, (old self).utmost(level))
+  claim @remembers(result, level)
   claim if (old self).is_singing() { result.volume() >= min(level, old @air) }
 
   match @activity {
