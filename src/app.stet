@@ -27,6 +27,12 @@ pub type App {
       @performance.is_over() and selected < max(@performance.recording.incidents.size, 1)
   }
 
+  // What's sung is the chosen piece, at one tempo, so a result can't be put down to another.
+  claim @phase == :menu or @performance.score == @piece.score()
+  claim every method {
+    old @phase == :menu or (@piece, @tempo) == (old @piece, old @tempo)
+  }
+
   // Nothing else that the player does can touch the choir, the recording or the best results.
   claim every method except [take_stage, cue, tick] { @performance == old @performance }
   claim every method except [tick] { identical(@best, old @best) }
@@ -38,10 +44,12 @@ pub fn App.new() -> App {
 }
 
 pub fn App.select_piece(edit self, step: Int) {
+  if @phase != :menu { return }
   @piece = Piece.all[(Int(@piece) + step).floor_mod(Piece.all.size)]
 }
 
 pub fn App.select_tempo(edit self, step: Int) {
+  if @phase != :menu { return }
   @tempo = Tempo.all[(Int(@tempo) + step).floor_mod(Tempo.all.size)]
 }
 

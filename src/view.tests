@@ -268,3 +268,11 @@ test "Esc quits from a window that's too small" {
   game.press(escape)
   expect game.session.has_quit()
 }
+
+test "a result goes to the piece and tempo that were sung, whatever is chosen along the way" {
+  var game = Game.after_keys("\r{down}{right} {down}{right} {down}{right}")
+  game.app.select_piece(1)
+  game.app.select_tempo(1)
+  game.finish(_ => none)
+  expect game.app.best.keys() == [(:first_breath, :steady)]
+}
