@@ -4,6 +4,10 @@
 - **What is a scramble?** SPEC.md doesn't say. Here, a note is in a scramble while it still sounds, but one of its singers is gasping or more than half of them are away.
 - **What is a lurch?** Here, it's any time when the whole chord is more than an eighth below its written volume. The review marks lurches as well as holes and scrambles.
 - **Does the chord ever end?** The player reviews a trace afterward, so each piece has an end. No fault ends it early.
+- **Should the × allow for cover?** Here it assumes that the singer sings just what's written, even while a neighbor is away. So even in flawless play it can be a beat late, or missing near the end of a piece. It could instead count the cover for those who are already away, and would then jump at each cue.
+- **Should First Breath's hint warn of lurches?** It says to "cue one of each three at a time", but pressing `1` `q` `a` `z` in the same tick is a lurch. It could say to space them out.
+- **Should the colors suit a light background?** Here they assume a dark one: solos are yellow, and the lanes for B2, C4 and D5 are nearly white. Mid tones would suit both, but be harder to tell apart.
+- **Should Esc ask first?** Here two presses abandon a piece, and a third quits and forgets the best results. Holding Esc does that, and Alt with a singer's key counts as an Esc.
 
 ## Rules that must always hold
 1. A note sounds only while at least one singer assigned to it has air, and it always sounds while one of them is singing.
