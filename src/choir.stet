@@ -71,11 +71,13 @@ data Split { even: Size, left_over: Size }
 
 // Splits the sound that's missing from a note among those who still hold it.
 fn Choir.split_gap(self, chord: Chord, note: Pitch) -> Split {
-  claim @holding(chord, note, seats) * (chord.level + result.even) + result.left_over
-      == chord.singers_on(note) * chord.level
-    or @holding(chord, note, seats) == 0
-  claim if @holding(chord, note, seats) > 0 {
-    chord.level + result.even == even_part(self, chord, note)
+  spec holders = @holding(chord, note, seats)
+  claim if holders > 0 {
+    part = chord.level + result.even
+    part == even_part(self, chord, note)
+      and holders * part + result.left_over == chord.singers_on(note) * chord.level
+  } else {
+    result.even + result.left_over == 0
   }
 
   claim if result.even + result.left_over > 0 {
@@ -213,7 +215,7 @@ pub fn Choir.sing(edit self, chord: Chord) -> Sample {
     sample.note_volume(note) <= written
       and (sample.note_volume(note) == written or not has_effort_to_spare(before, sample, note))
   } by {
-    adds_up(before, sample, note, before.split_gap(chord, note), singer_count)
+    shares_fill_note(before, sample, note)
   }
 
   // Taking the rules one at a time keeps the proof quick.
@@ -221,6 +223,21 @@ pub fn Choir.sing(edit self, chord: Chord) -> Sample {
   prove sounds_held_notes(before, sample)
   prove covers_own_note_only(before, sample)
   sample
+}
+
+proof fn shares_fill_note(choir: Choir, sample: Sample, note: Pitch) {
+  spec chord = sample.chord
+
+  require every seat in 0..singer_count {
+    sample.voices[seat].volume()
+      == min(chord.level + choir.share_of_gap(chord, seat), choir.singers[seat].utmost(chord.level))
+  }
+
+  spec written = chord.level * chord.singers_on(note)
+  claim sample.note_volume(note) <= written
+  claim if has_effort_to_spare(choir, sample, note) { sample.note_volume(note) == written }
+
+  adds_up(choir, sample, note, choir.split_gap(chord, note), singer_count)
 }
 
 // The first `count` seats sing no more than their shares, and no less if they have effort to spare.
