@@ -47,7 +47,7 @@ pub fn Game.press(edit self, keys: Str) {
 
 pub fn Game.wait(edit self, ticks: Size) {
   for _ in 0..ticks {
-    @session.advance(100ms)
+    @session.advance(@app.tempo.tick)
     _ = @screen()
   }
 }

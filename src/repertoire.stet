@@ -3,7 +3,7 @@ import ./chord { Pitch, singer_count }
 import ./score { Dynamic, Passage, Score }
 
 pub table Piece | title: Str          | hint: Str {
-  first_breath  | "First Breath"      | "Three to a note. Start early, and cue one of each three at a time."
+  first_breath  | "First Breath"      | "Three to a note. Keep going round 1 q a z 2 w s x 3 e d c, one key a second."
   tides         | "Tides"             | "Loud singing drains air fast. Fill everyone up before each swell."
   parting_ways  | "Parting Ways"      | "The sections split into pairs. Look at who shares a note."
   thin_air      | "Thin Air"          | "Nobody can cover a solo, so fill the soloist just before it."

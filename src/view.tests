@@ -165,6 +165,24 @@ test "any piece can be chosen, and sung flawlessly by its keys" {
   expect game.row_with("Seamless").contains("100% clean")
 }
 
+test "First Breath's whole hint shows in the smallest window, on the menu and on the stage" {
+  var game = Game.after_keys(each("", "\r"))
+  expect game.row_with("Three to a note").trim()
+    == "Three to a note. Keep going round 1 q a z 2 w s x 3 e d c, one key a second."
+}
+
+test "following First Breath's hint is flawless at every tempo" {
+  (tempo_key, ticks_per_key, breaths) = each((left, 6, 60), ("", 10, 36), (right, 13, 28))
+  keys = "1qaz2wsx3edc".char_list()
+  var game = Game.after_keys("{tempo_key}\r ")
+  for turn in 0..Piece.first_breath.score().length().ceil_div(ticks_per_key) {
+    game.press("{keys[turn % keys.size]}")
+    game.wait(ticks_per_key)
+  }
+
+  expect game.screen().contains("100% clean in {breaths} breaths")
+}
+
 test "the tempo sets how many ticks pass in 2.4 seconds" {
   (keys, ticks) = each((left, 15), ("", 24), (right, 32))
   var game = Game.after_keys("{keys}\r ")
