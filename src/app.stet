@@ -4,7 +4,16 @@ import ./performance { Performance, Rating, is_cued, is_one_tick_on }
 import ./repertoire { Piece }
 
 // The choir is `waiting` before the first beat, and during a pause.
-pub type Phase = menu | waiting | singing | review(selected: Size)
+pub type Phase =
+  | menu
+  | waiting
+  | singing
+  | review(selected: Size)
+  | asking_to_leave
+  | asking_to_quit
+
+// Whether the program should go on after a key.
+pub type Outcome = carry_on | quit
 
 // The tempo changes how long a tick lasts, and nothing else.
 pub table Tempo | tick: Duration {
@@ -21,14 +30,14 @@ pub type App {
   pub readonly best: Map<(Piece, Tempo), Rating> = Map(),
 }
   claim match @phase {
-    :menu => true
-    :waiting | :singing => not @performance.is_over()
+    :menu | :asking_to_quit => true
+    :waiting | :singing | :asking_to_leave => not @performance.is_over()
     :review(selected) =>
       @performance.is_over() and selected < max(@performance.recording.incidents.size, 1)
   }
 
   // What's sung is the chosen piece, at one tempo, so a result can't be put down to another.
-  claim @phase == :menu or @performance.score == @piece.score()
+  claim @phase is :menu | :asking_to_quit or @performance.score == @piece.score()
   claim every method {
     old @phase == :menu or (@piece, @tempo) == (old @piece, old @tempo)
   }
@@ -53,7 +62,29 @@ pub fn App.select_tempo(edit self, step: Int) {
   @tempo = Tempo.all[(Int(@tempo) + step).floor_mod(Tempo.all.size)]
 }
 
-pub fn App.open_menu(edit self) { @phase = :menu }
+// Goes back a step, but asks first if that would lose anything.
+pub fn App.escape(edit self) -> Outcome {
+  match @phase {
+    :singing => @phase = :waiting
+    :waiting => @phase = if @performance.now() > 0 { :asking_to_leave } else { :menu }
+    :review(_) => @phase = :menu
+    :menu if @best.is_empty() => return :quit
+    :menu => @phase = :asking_to_quit
+    :asking_to_leave | :asking_to_quit => {}
+  }
+
+  :carry_on
+}
+
+pub fn App.answer_yes(edit self) -> Outcome {
+  if @phase == :asking_to_leave { @phase = :menu }
+  if @phase == :asking_to_quit { :quit } else { :carry_on }
+}
+
+pub fn App.answer_no(edit self) {
+  if @phase == :asking_to_leave { @phase = :waiting }
+  if @phase == :asking_to_quit { @phase = :menu }
+}
 
 // Readies a rested choir at the start of the piece.
 pub fn App.take_stage(edit self) {

@@ -2,6 +2,7 @@
 import sockets { FakeSignals }
 import system { FakeEnv, FakeLog, FakeStdin, FakeStdout }
 import unix { FakeTerminal }
+import extra/tui
 
 with Env = FakeEnv.new(),
   Log = FakeLog.new(),
@@ -41,4 +42,41 @@ test "a cue just after Esc doesn't swallow the Esc" {
   Stdin.after(1s, "\x1bq")
   Stdin.after(2s, "\x03")
   expect main() == 0
+}
+
+// What the terminal showed just before the program left its alternate screen.
+fn last_screen() -> Text {
+  var pane = tui.Pane.new(80, 24, 0)
+  _ = pane.push(Stdout.out.cut_bytes("\x1b[?1049l").0)
+  pane.frame(0).text()
+}
+
+// Sings First Breath to its end, and then holds Esc.
+fn reach_quit_question() {
+  Stdin.after(1s, "\r ")
+  Stdin.after(40s, "\x1b".repeat(10))
+}
+
+test "y quits with status 0" {
+  run_as_written()
+  reach_quit_question()
+  Stdin.after(41s, "y")
+  expect main() == 0 and Terminal.mode is :normal
+  expect last_screen().contains("Quit, and lose your best results?")
+}
+
+test "Ctrl-C doesn't wait for an answer" {
+  run_as_written()
+  reach_quit_question()
+  Stdin.after(41s, "\x03")
+  expect main() == 130 and last_screen().contains("Quit, and lose your best results?")
+}
+
+test "a signal doesn't wait for an answer" {
+  run_as_written()
+  Stdin.after(1s, "\r ")
+  Stdin.after(2s, "\x1b\x1b")
+  Signals.after(5s, :term)
+  _ = main()
+  expect Signals.exit_signal == :term and last_screen().contains("Leave this piece?")
 }

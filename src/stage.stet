@@ -31,7 +31,10 @@ pub fn draw(edit frame: Frame, app: App) {
   lanes.draw(edit frame, choir_top, performance)
   for row in chart.top..message_row { frame.put(now_column - 1, row, "┃", paint.plain) }
 
-  if app.phase == :waiting {
+  if app.phase == :asking_to_leave {
+    frame.put(1, message_row, "Leave this piece?", paint.warning)
+    paint.key_help(edit frame, [("y", "leave"), ("n", "stay")])
+  } else if app.phase == :waiting {
     message = if performance.now() == 0 { app.piece.hint } else { "Paused." }
     frame.put(1, message_row, message, paint.warning)
     paint.key_help(edit frame, [("Space", "sing"), ("Esc", "menu")])

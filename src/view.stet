@@ -26,11 +26,14 @@ pub fn show(edit app: App) {
       :waiting => waiting_keys(edit app)
       :singing => singing_keys(edit app)
       :review(_) => review_keys(edit app)
+      :asking_to_leave | :asking_to_quit => question_keys(edit app)
     }
 
+    if ui.is_pressed(:escape) and app.escape() == :quit { ui.quit() }
+
     ui.canvas((edit frame) => match app.phase {
-      :menu => menu.draw(edit frame, app)
-      :waiting | :singing => stage.draw(edit frame, app)
+      :menu | :asking_to_quit => menu.draw(edit frame, app)
+      :waiting | :singing | :asking_to_leave => stage.draw(edit frame, app)
       :review(selected) => review.draw(edit frame, app, selected)
     })
   })
@@ -42,12 +45,10 @@ fn menu_keys(edit app: App) {
   if ui.is_pressed(:left) { app.select_tempo(-1) }
   if ui.is_pressed(:right) { app.select_tempo(1) }
   if ui.is_pressed(:enter) or ui.is_pressed(:char(' ')) { app.take_stage() }
-  if ui.is_pressed(:escape) { ui.quit() }
 }
 
 fn waiting_keys(edit app: App) {
   if ui.is_pressed(:char(' ')) or ui.is_pressed(:enter) { app.resume() }
-  if ui.is_pressed(:escape) { app.open_menu() }
 }
 
 fn singing_keys(edit app: App) {
@@ -55,7 +56,7 @@ fn singing_keys(edit app: App) {
     if is_typed(roster.keys[seat]) { app.cue(seat) }
   }
 
-  if ui.is_pressed(:char(' ')) or ui.is_pressed(:escape) { app.pause() }
+  if ui.is_pressed(:char(' ')) { app.pause() }
   if ui.every("tick", app.tempo.tick) { app.tick() }
 }
 
@@ -64,7 +65,11 @@ fn review_keys(edit app: App) {
   if ui.is_pressed(:up) or ui.is_pressed(:left) { app.select_incident(-1) }
   if ui.is_pressed(:down) or ui.is_pressed(:right) { app.select_incident(1) }
   if ui.is_pressed(:enter) { app.take_stage() }
-  if ui.is_pressed(:escape) { app.open_menu() }
+}
+
+fn question_keys(edit app: App) {
+  if is_typed('y') and app.answer_yes() == :quit { ui.quit() }
+  if is_typed('n') { app.answer_no() }
 }
 
 // Caps Lock is beside the tenors' keys, so a capital counts too.

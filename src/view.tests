@@ -223,13 +223,108 @@ test "a cleaner result replaces the best, and so does one as clean with fewer br
   expect game.row_with("First Breath").ends_with("best: 100% clean in {breaths - 1} breaths")
 }
 
-test "Esc pauses, then leaves the piece, and then quits" {
+test "before the first tick, Esc pauses, then leaves the piece, and then quits" {
   var game = Game.after_keys("\r {escape}")
   expect game.app.phase == :waiting
   game.press(escape)
   expect game.app.phase == :menu and game.app.best.is_empty() and not game.session.has_quit()
   game.press(escape)
   expect game.session.has_quit()
+}
+
+test "Esc asks nothing on a stage that was never started" {
+  var game = Game.after_keys("\r{escape}")
+  expect game.screen() == Game.after_keys("").frame().text() and not game.session.has_quit()
+  game.press(escape)
+  expect game.session.has_quit()
+}
+
+const leave_question = "Leave this piece?"
+const quit_question = "Quit, and lose your best results?"
+
+// Sings Tides to this tick, and pauses with Esc.
+fn paused_in_tides(tick: Size) -> Game {
+  var game = Game.singing(:tides)
+  game.wait(tick)
+  game.press(escape)
+  game
+}
+
+// Finishes First Breath at the steady tempo, and then chooses Tides and brisk.
+fn in_menu_with_a_result() -> Game {
+  var game = Game.on_stage()
+  game.finish(_ => none)
+  game.press("{escape}{down}{right}")
+  game
+}
+
+fn Game.help(edit self) -> Text { @screen().lines()[23].trim() }
+
+test "Esc asks before it leaves a piece, and n goes back to the pause" {
+  tick = each(1, 50)
+  var game = paused_in_tides(tick)
+  (paused, choir) = (game.screen(), game.app.performance.choir)
+  expect paused.contains("Paused.")
+
+  game.press(escape.repeat(each(1, 9)))
+  expect game.screen().contains(leave_question) and game.help() == "y leave   n stay"
+  game.press(each("n", "N"))
+  game.wait(3)
+  expect game.screen() == paused
+  expect game.app.performance.now() == tick and game.app.performance.choir == choir
+
+  game.press(" ")
+  game.wait(1)
+  expect game.app.performance.now() == tick + 1
+}
+
+test "y leaves the piece, which sets no result" {
+  var game = paused_in_tides(50)
+  game.press(escape + each("y", "Y"))
+  expect game.screen() == Game.after_keys(down).frame().text()
+  expect game.app.best.is_empty() and not game.session.has_quit()
+}
+
+test "Esc asks before it quits with a result for any piece and tempo, and n goes back to the menu" {
+  var game = in_menu_with_a_result()
+  before = game.screen()
+  game.press(escape.repeat(each(1, 10)))
+  expect game.screen().contains(quit_question) and game.help() == "y quit   n stay"
+  game.press(down + each("n", "N"))
+  expect game.screen() == before and (game.app.piece, game.app.tempo) == (:tides, :brisk)
+
+  game.press("{up}{left}")
+  expect game.row_with("First Breath").contains("best:") and not game.session.has_quit()
+  game.press(escape + each("y", "Y"))
+  expect game.session.has_quit()
+}
+
+test "while a question shows, no other key does anything, and no time passes" {
+  var game = if each(true, false) { paused_in_tides(50) } else { in_menu_with_a_result() }
+  game.press(escape)
+  (asking, app) = (game.screen(), game.app)
+  letters = roster.keys.map(key => "{key}")
+  for key in letters + [escape, " ", "\r", "\t", up, down, left, right] {
+    game.press(key)
+    game.wait(1)
+    expect game.screen() == asking and game.app == app and not game.session.has_quit()
+  }
+}
+
+test "y and n do nothing unless a question shows" {
+  var game = Game.after_keys(each("", "\r", "\r "))
+  game.wait(3)
+  before = game.app
+  game.press(each("y", "n"))
+  expect game.app == before and not game.session.has_quit()
+}
+
+test "holding Esc in the review keeps the result" {
+  var game = Game.on_stage()
+  game.finish(_ => none)
+  game.press(escape.repeat(10))
+  expect game.screen().contains(quit_question) and not game.session.has_quit()
+  expect game.row_with("First Breath").contains("best:")
 }
 
 type Action = press(u8) | wait | finish | resize(u8, u8)

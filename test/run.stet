@@ -29,7 +29,9 @@ fn main() {
   wait_for(terminal, edit screen, "First Breath")
   terminal.add("\r 1".bytes)
   wait_for(terminal, edit screen, "+2")
-  terminal.add(" \x1b".bytes)
+  terminal.add("\x1b".repeat(10).bytes)
+  wait_for(terminal, edit screen, "Leave this piece?")
+  terminal.add("y".bytes)
   wait_for(terminal, edit screen, "Tempo")
   terminal.add("\x1b".bytes)
 
