@@ -80,3 +80,11 @@ test "a signal doesn't wait for an answer" {
   _ = main()
   expect Signals.exit_signal == :term and last_screen().contains("Leave this piece?")
 }
+
+test "Ctrl-C quits from a window that's too small, where Esc doesn't" {
+  run_as_written()
+  Terminal.columns = 79
+  Stdin.after(1s, "\x1b")
+  Stdin.after(2s, "\x03")
+  expect main() == 130 and last_screen().contains("press Ctrl-C to quit")
+}

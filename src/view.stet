@@ -16,8 +16,9 @@ pub fn show(edit app: App) {
     if columns < min_columns or rows < min_rows {
       // Nobody can cue singers whom they can't see. Pausing again does no harm.
       app.pause()
-      ui.text("Please make the window at least {min_columns} by {min_rows}, or press Esc to quit.")
-      if ui.is_pressed(:escape) { ui.quit() }
+      ui.text(
+        "Please make the window at least {min_columns} by {min_rows}, or press Ctrl-C to quit."
+      )
       return
     }
 

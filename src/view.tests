@@ -376,10 +376,16 @@ test "left and right step through the review too" {
   expect game.app.phase == :review(1)
 }
 
-test "Esc quits from a window that's too small" {
-  var game = Game.singing(:first_breath, columns: 79)
-  game.press(escape)
-  expect game.session.has_quit()
+test "Esc, y and n do nothing in a window that's too small, and a question waits" {
+  var game = each(Game.on_stage(), paused_in_tides(50), in_menu_with_a_result())
+  game.press(each("", escape))
+  before = game.screen()
+
+  game.session.resize(each((79, 24), (80, 23)))
+  game.press(each(escape.repeat(10), "{escape}y", "n"))
+  expect game.screen().contains("press Ctrl-C to quit") and not game.session.has_quit()
+  game.session.resize((80, 24))
+  expect game.screen() == before
 }
 
 test "a result goes to the piece and tempo that were sung, whatever is chosen along the way" {
