@@ -1,10 +1,10 @@
 // The right of the stage: each singer's line of the score, which scrolls toward them.
 import extra/tui { Frame, Style }
 import ./chord { Chord, Seat, seats, singer_count }
+import ./forecast
 import ./paint
 import ./performance { Performance }
 import ./roster
-import ./singer { Singer }
 
 // This divides a beat, so every change of notes falls on the edge of a column.
 pub const ticks_per_column = 2
@@ -15,9 +15,6 @@ pub const now_column = 36
 const note_column = 32
 const note_colors: [u8; 8] = [75, 141, 79, 211, 253, 150, 176, 37]
 
-// What would become of a singer who had no more cues, and nobody to cover for.
-type Forecast = away | sings | out_of_air
-
 pub fn column_of(tick: Size, now: Size) -> Int {
   now_column + tick / ticks_per_column - now / ticks_per_column
 }
@@ -25,11 +22,13 @@ pub fn column_of(tick: Size, now: Size) -> Int {
 pub fn draw(edit frame: Frame, top: Int, performance: Performance) {
   now = performance.now()
   ahead = performance.score.chords[now..].first_items(frame.columns * ticks_per_column)
-  forecasts = performance.choir.singers.map(singer => forecast(singer, ahead))
+  gasps = forecast.next_gasps(performance)
   for seat in seats {
     row = top + roster.row_of(seat)
-    for offset, outlook in forecasts[seat] {
-      (glyph, style) = lane_cell(outlook, note_style(ahead[offset], seat))
+    for offset, chord in ahead {
+      is_away = offset < performance.choir.singers[seat].ticks_away()
+      is_out_of_air = gasps[seat] is some(gasp) and now + offset >= gasp
+      (glyph, style) = lane_cell(is_away, is_out_of_air, note_style(chord, seat))
       frame.put(column_of(now + offset, now), row, glyph, style)
     }
   }
@@ -44,29 +43,15 @@ pub fn draw(edit frame: Frame, top: Int, performance: Performance) {
 
   // These come last. A label scrolls along with a ×, and so would hide it until it was too late.
   for seat in seats {
-    if forecasts[seat].find(:out_of_air) is some(offset) {
-      frame.put(column_of(now + offset, now), top + roster.row_of(seat), "×", paint.alarm)
+    if gasps[seat] is some(gasp) {
+      frame.put(column_of(gasp, now), top + roster.row_of(seat), "×", paint.alarm)
     }
   }
 }
 
-fn forecast(current: Singer, chords: [Chord]) -> List<Forecast> {
-  var singer = current, outlooks = List<Forecast>()
-  for chord in chords {
-    outlooks.push(if singer.advance(chord.level, 0) is :sang(_) { :sings } else { :away })
-    if singer.air == 0 { break }
-  }
-
-  outlooks.grow_to(chords.size, :out_of_air)
-  outlooks
-}
-
-fn lane_cell(outlook: Forecast, style: Style) -> (Str, Style) {
-  match outlook {
-    :away => ("·", paint.faint)
-    :sings => ("━", style)
-    :out_of_air => ("╌", Style { ..style, dim: true })
-  }
+fn lane_cell(is_away: Bool, is_out_of_air: Bool, style: Style) -> (Str, Style) {
+  if is_away { return ("·", paint.faint) }
+  if is_out_of_air { ("╌", Style { ..style, dim: true }) } else { ("━", style) }
 }
 
 // Names each singer's note, with a bracket around those who share one.

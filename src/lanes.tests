@@ -36,10 +36,10 @@ test "every change of notes in every piece shows who will share a note, and who 
     if chords[tick].notes == chords[tick - 1].notes { continue }
     game.skip(tick - 20 - game.app.performance.now(), conductor.next_cue)
     screen = Screen.of(game.frame())
+    gasps = gasp_ticks(game.app.performance)
     for seat in seats {
       var label = expected_label(chords[tick], seat).char_list()
-      if gasp_tick(game.app.performance, seat) is some(gasp)
-          and tick <= gasp < tick + 2 * label.size {
+      if gasps[seat] is some(gasp) and tick <= gasp < tick + 2 * label.size {
         label[(gasp - tick) / 2] = '×'
       }
 
@@ -49,36 +49,37 @@ test "every change of notes in every piece shows who will share a note, and who 
   }
 }
 
-// When the singer would begin to gasp, if they sang just what's written from now on.
-fn gasp_tick(performance: Performance, seat: Seat) -> Int? {
-  singer = performance.choir.singers[seat]
-  (ticks_away, air) = match singer.activity {
-    :singing(_) => (0, Int(singer.air))
-    :breathing(left) => (Int(left), Int(singer.capacity))
-    :gasping(left) => (Int(left), singer.capacity / 2)
-  }
+// When each singer really begins their next gasp, if the piece is sung to its end with no more
+// cues.
+fn gasp_ticks(performance: Performance) -> List<Int?> {
+  var rest = copy performance
+  while not rest.is_over() { rest.advance() }
+  samples = rest.recording.samples
+  seats.map(seat => {
+    for tick in performance.now() + 1..samples.size {
+      if samples[tick].voices[seat] == :gasped and samples[tick - 1].voices[seat] != :gasped {
+        return tick
+      }
+    }
 
-  var spent = 0
-  for tick in performance.now() + ticks_away..performance.score.length() {
-    if spent >= air { return tick }
-    spent += performance.score.chords[tick].level
-  }
-
-  none
+    none
+  })
 }
 
-test "each lane has one ×, just where that singer would run out of air" {
+test "each lane has one ×, just where that singer goes on to gasp" {
   is_conducted = each(false, true)
   var game = Game.singing(each(Piece.all), columns: 160)
   while game.app.phase == :singing {
     screen = Screen.of(game.frame())
     performance = game.app.performance
+    gasps = gasp_ticks(performance)
     for seat in seats {
       lane = screen.lane(seat, 36)
-      if gasp_tick(performance, seat) is some(tick)
-          and tick / 2 - performance.now() / 2 < 160 - 36 {
+      if gasps[seat] is some(tick) and tick / 2 - performance.now() / 2 < 160 - 36 {
         expect lane.count("×") == 1
         expect lane.char_list()[tick / 2 - performance.now() / 2] == '×'
+        (before, after) = lane.cut_text("×")
+        expect not before.contains("╌") and after is some(rest) and not rest.contains("━")
       } else {
         expect not lane.contains("×")
       }
@@ -89,12 +90,74 @@ test "each lane has one ×, just where that singer would run out of air" {
 }
 
 test "a note's label doesn't hide a ×" {
-  var game = Game.singing(:first_breath)
-  game.skip(200, _ => none)
-  expect game.row_with("[1]").contains("┃━━━━━━━━━━╭B×╌")
+  var game = Game.singing(:parting_ways)
+  game.skip(150, _ => none)
+  game.press("1")
+  expect game.row_with("[2]").contains("┃━━━━━×B4╌")
 }
 
 test "a breath shows as a break in the lane" {
   var game = Game.after_keys("\r 1")
   expect game.row_with("Ada").contains("┃······━")
+}
+
+test "the gasp that's under way shows as a break, and the × marks the one after it" {
+  var game = Game.singing(:first_breath, columns: 160)
+  game.skip(207, _ => none)
+  expect game.row_with("[2]").contains("GASP!  │C5┃·······│B4··━━━━━━━━━━━━━━━━━━━━━━━━━│C5━×╌")
+}
+
+// Expects this singer's × in the column of this tick, or nowhere.
+fn Game.expect_mark(edit self, seat: Seat, tick: Int?) {
+  now = @app.performance.now()
+  column = Screen.of(@frame()).lane(seat, 36).char_list().find('×')
+  expect column == tick.map(at => at / 2 - now / 2)
+  expect forecast.next_gasps(@app.performance)[seat] == tick
+}
+
+const ada = 0
+const bea = 1
+const cleo = 2
+const dara = 3
+
+test "a × counts the cover for gasps that would come first" {
+  var game = Game.singing(:first_breath, columns: 160)
+  game.skip(160, _ => none)
+  game.expect_mark(ada, 219)
+  game.expect_mark(bea, 207)
+  game.expect_mark(cleo, 228)
+}
+
+test "a cue at once moves the × of everyone whom it affects" {
+  var game = Game.singing(:parting_ways, columns: 160)
+  game.skip(150, _ => none)
+  game.expect_mark(bea, 167)
+  game.expect_mark(dara, 193)
+
+  game.press("1")
+  game.expect_mark(ada, 263)
+  game.expect_mark(bea, 160)
+  game.expect_mark(cleo, 188)
+  game.expect_mark(dara, 193)
+
+  game.wait(9)
+  expect not game.row_with("[2]").contains("GASP!")
+  game.wait(1)
+  expect game.row_with("[2]").contains("GASP!")
+}
+
+test "a singer has a × just if they would gasp before the piece ends" {
+  var game = Game.singing(:first_breath, columns: 160)
+  game.skip(195, _ => none)
+  game.press("1")
+  game.expect_mark(ada, 331)
+
+  game.skip(105, _ => none)
+  expect game.row_with("[2]").contains("GASP!")
+  game.expect_mark(bea, none)
+  game.expect_mark(cleo, 321)
+
+  game.press("1")
+  game.expect_mark(ada, none)
+  game.expect_mark(cleo, 314)
 }

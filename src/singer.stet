@@ -38,6 +38,14 @@ pub fn Singer.new(capacity: Capacity) -> Singer { Singer { capacity, air: capaci
 
 pub fn Singer.is_singing(self) -> Bool { @activity is :singing(_) }
 
+// How long it is until their breath or gasp is over.
+pub fn Singer.ticks_away(self) -> Size {
+  match @activity {
+    :singing(_) => 0
+    :breathing(left) | :gasping(left) => left
+  }
+}
+
 pub spec fn Singer.is_rested(self) -> Bool { @air == @capacity and @activity is :singing(0) }
 
 // A cue starts a breath, unless the singer is already breathing or gasping. It gives them no air.
