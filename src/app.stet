@@ -46,6 +46,23 @@ pub type App {
   claim every method except [take_stage, cue, tick] { @performance == old @performance }
   claim every method except [tick] { identical(@best, old @best) }
 
+  // A piece that's under way ends only by being sung to its end, or by a yes.
+  claim every method except [tick, answer_yes] {
+    if (old self).is_under_way() { @is_under_way() }
+  }
+
+  // Only an answer does anything while a question shows, and no question is asked needlessly.
+  claim every method except [answer_yes, answer_no] {
+    if old @phase is :asking_to_leave | :asking_to_quit { identical(self, old self) }
+  }
+
+  claim if @phase == :asking_to_leave { @is_under_way() }
+  claim if @phase == :asking_to_quit { not @best.is_empty() }
+
+spec fn App.is_under_way(self) -> Bool {
+  @phase is :waiting | :singing | :asking_to_leave and @performance.recording.samples.size > 0
+}
+
 pub fn App.new() -> App {
   claim result.best.is_empty()
 
@@ -64,6 +81,16 @@ pub fn App.select_tempo(edit self, step: Int) {
 
 // Goes back a step, but asks first if that would lose anything.
 pub fn App.escape(edit self) -> Outcome {
+  // Quitting would lose the piece and the results, so Esc does it just if there are neither.
+  claim (result == :quit) == (old @phase == :menu and (old @best).is_empty())
+  claim match old @phase {
+    :singing => @phase == :waiting
+    :waiting => @phase == if (old self).is_under_way() { :asking_to_leave } else { :menu }
+    :review(_) => @phase == :menu
+    :menu => result == :quit or @phase == :asking_to_quit
+    :asking_to_leave | :asking_to_quit => @phase == old @phase
+  }
+
   match @phase {
     :singing => @phase = :waiting
     :waiting => @phase = if @performance.now() > 0 { :asking_to_leave } else { :menu }
@@ -77,17 +104,27 @@ pub fn App.escape(edit self) -> Outcome {
 }
 
 pub fn App.answer_yes(edit self) -> Outcome {
+  claim (result == :quit) == (old @phase == :asking_to_quit)
+  claim @phase == if old @phase == :asking_to_leave { :menu } else { old @phase }
+
   if @phase == :asking_to_leave { @phase = :menu }
   if @phase == :asking_to_quit { :quit } else { :carry_on }
 }
 
 pub fn App.answer_no(edit self) {
+  claim match old @phase {
+    :asking_to_leave => @phase == :waiting
+    :asking_to_quit => @phase == :menu
+    else => @phase == old @phase
+  }
+
   if @phase == :asking_to_leave { @phase = :waiting }
   if @phase == :asking_to_quit { @phase = :menu }
 }
 
 // Readies a rested choir at the start of the piece.
 pub fn App.take_stage(edit self) {
+  require @phase is :menu | :review(_)
   claim @phase == :waiting and @performance.is_fresh()
 
   @performance = Performance.new(@piece.score())
