@@ -225,6 +225,12 @@ pub fn Choir.sing(edit self, chord: Chord) -> Sample {
   sample
 }
 
+// A claim can't make a call that edits the choir, so it goes through this.
+pub fn after_singing(take choir: Choir, chord: Chord) -> Choir {
+  _ = choir.sing(chord)
+  choir
+}
+
 proof fn shares_fill_note(choir: Choir, sample: Sample, note: Pitch) {
   spec chord = sample.chord
 

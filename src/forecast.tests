@@ -1,4 +1,5 @@
 import ./chord { Pitch, Seat }
+import ./game { Game }
 import ./model { Model }
 import ./repertoire { Piece }
 import ./score { Passage, Score }
@@ -8,6 +9,13 @@ test "air that runs out on the last tick is no gasp" {
   (beats, gasp) = each((9, none), (10, none), (11, some(100)))
   score = Score.new([Passage { beats, to: :mf, notes: [Pitch.c4; 12] }])
   expect next_gasps(Performance.new(score))[1] == gasp
+}
+
+// Its claim covers only the calls that return.
+test "the check of a forecast runs to its end" {
+  var game = Game.singing(:first_breath)
+  game.skip(each(0, 207, 359), _ => none)
+  expect comes_true(game.app, each(0..12))
 }
 
 type Pace = Int where 1 <= it <= 20

@@ -1,5 +1,5 @@
 // The choir sings a score from start to end, while the player cues breaths.
-import ./choir { Choir, cues_seat, sings_tick }
+import ./choir { Choir, after_singing, cues_seat, sings_tick }
 import ./chord { Seat }
 import ./recording { Recording }
 import ./score { Score }
@@ -54,6 +54,7 @@ pub spec fn is_one_tick_on(before: Performance, after: Performance) -> Bool {
   after.recording.samples.last() is some(sample)
     and after.recording.samples == before.recording.samples + [sample]
     and sings_tick(before.choir, sample, after.choir)
+    and after.choir == after_singing(before.choir, sample.chord)
     and after.breaths == before.breaths
     and after.score == before.score
 }
