@@ -10,6 +10,9 @@
 7. Every piece can be sung without a fault, at a pace that a person can type.
 8. If no more cues come, each singer next gasps exactly where their × stands.
 9. However often Esc is pressed, that alone never loses a piece that's under way, or a best result.
+10. However often the player goes back, what they see, sing on from and review is exactly what one unbroken performance with the kept cues would give.
+11. Looking back loses nothing and changes nothing until they sing on.
+12. A best result only ever comes from a piece that was sung from start to end with nothing retaken.
 
 ## Other rules
 - A beat is 10 ticks. A tick lasts 160, 100 or 75 ms, by the tempo, which changes nothing else.
@@ -27,10 +30,16 @@
 - Where a column of a volume trace stands for several ticks, it shows the one that fell furthest short.
 - A × stands at the first tick of the singer's next gasp, which for a singer who is gasping is the one after this. It counts all their cover, for breaths and gasps that are under way and for gasps that would come first. Someone whose air would last to the end of the piece's last tick has no ×.
 - The line after a × is dashed. A × is drawn over any label that it falls on, so it's never hidden.
-- A piece is under way once a tick of it has been sung. Esc in a pause then asks "Leave this piece?", and a piece that's left sets no result.
+- In a pause, Left and Right move to the nearest start of a beat before or after the tick shown, and `,` and `.` move by a tick. They stop at tick 0 and at the furthest tick reached, or in a finished piece with one tick left to sing. The key help offers them once there's another tick to look at.
+- An earlier tick shows the stage before that tick's own cues, and the furthest shows the pause as it was left. The last tick of a finished piece counts as an earlier one.
+- At an earlier tick, a `v` marks each cue still to come that started a breath, including any given just before the pause. It's drawn over a label, and under a ×, which ignores those cues.
+- `r` in a review opens the stage at the start of the beat four before the selected fault's, or at tick 0 if there's no such beat or no fault.
+- Singing on from an earlier tick at once drops the later ticks and faults, and the cues from that tick on. The piece is then a rehearsal, even from tick 0, and its stage says so at whichever tick it shows. Its review counts only the breaths that were kept or are new.
+- A piece is under way once a tick has been sung since the player came to the stage, even if they've since gone back and dropped it. Esc in a pause then asks "Leave this piece?", and a piece that's left sets no result.
+- Leaving a stage that was opened by `r` returns to that review, as it was. Once a rehearsal is finished, its review takes that one's place. Leaving any other stage, or a review, goes to the menu.
 - Esc in the menu asks "Quit, and lose your best results?" if there's one for any piece at any tempo.
 - Only `y` and `n` answer a question, and the game's other keys do nothing while it shows. `n` leaves the pause or the menu just as it was. Ctrl-C and signals end the program at once, from anywhere.
-- Capital letters cue singers and answer questions too. Alt with a key counts as Esc and then that key.
+- Capital letters cue singers, answer questions and open a rehearsal too. Alt with a key counts as Esc and then that key.
 - A window that's smaller than 80 by 24 pauses the piece, and none of the game's keys work in it, so its message names Ctrl-C. A question waits until the window is large enough again.
 - First Breath's hint gives an order of keys and a pace, and following it is flawless at every tempo.
 - The colors are for a dark background.
