@@ -4,18 +4,21 @@ import ./chord { Seat }
 import ./recording { Recording }
 import ./score { Score }
 
+// A cue that started a breath, and the tick that was about to be sung.
+pub data Cue { tick: Size, seat: Seat }
+
 pub type Performance {
   pub readonly score: Score,
   pub readonly choir: Choir,
   pub readonly recording: Recording,
-  pub readonly breaths: Size = 0,
+  pub readonly cues: List<Cue> = [],
 }
   // The recording is of this score, with no tick skipped or repeated.
   claim @recording.samples.size <= @score.chords.size
   claim every tick, sample in @recording.samples { sample.chord == @score.chords[tick] }
 
 pub spec fn Performance.is_fresh(self) -> Bool {
-  @now() == 0 and @breaths == 0 and every singer in @choir.singers { singer.is_rested() }
+  @now() == 0 and @cues.is_empty() and every singer in @choir.singers { singer.is_rested() }
 }
 
 pub fn Performance.new(take score: Score) -> Performance {
@@ -27,17 +30,20 @@ pub fn Performance.new(take score: Score) -> Performance {
 // The tick that will be sung next.
 pub fn Performance.now(self) -> Size { @recording.samples.size }
 
+pub fn Performance.breaths(self) -> Size { @cues.size }
+
 pub fn Performance.is_over(self) -> Bool {
   claim result == (@recording.samples.size == @score.chords.size)
 
   @now() == @score.length()
 }
 
-// A cue takes no time, and is counted just if it starts a breath.
+// A cue takes no time, and is kept just if it starts a breath.
 pub spec fn is_cued(before: Performance, seat: Seat, after: Performance) -> Bool {
-  new_breaths = if before.choir.singers[seat].activity is :singing(_) { 1 } else { 0 }
+  starts_breath = before.choir.singers[seat].activity is :singing(_)
+  cue = Cue { tick: before.now(), seat }
   cues_seat(before.choir, seat, after.choir)
-    and after.breaths == before.breaths + new_breaths
+    and after.cues == (if starts_breath { before.cues + [cue] } else { before.cues })
     and after.recording == before.recording
     and after.score == before.score
 }
@@ -45,7 +51,7 @@ pub spec fn is_cued(before: Performance, seat: Seat, after: Performance) -> Bool
 pub fn Performance.cue(edit self, seat: Seat) {
   claim is_cued(old self, seat, self)
 
-  if @choir.singers[seat].is_singing() { @breaths += 1 }
+  if @choir.singers[seat].is_singing() { @cues.push(Cue { tick: @now(), seat }) }
   @choir.cue(seat)
 }
 
@@ -55,7 +61,7 @@ pub spec fn is_one_tick_on(before: Performance, after: Performance) -> Bool {
     and after.recording.samples == before.recording.samples + [sample]
     and sings_tick(before.choir, sample, after.choir)
     and after.choir == after_singing(before.choir, sample.chord)
-    and after.breaths == before.breaths
+    and after.cues == before.cues
     and after.score == before.score
 }
 
@@ -66,13 +72,33 @@ pub fn Performance.advance(edit self) {
   @recording.add(@choir.sing(@score.chords[@now()]))
 }
 
+// The performance as it was at this tick, before that tick's own cues. A rested choir sings it
+// again by the real rules, so nothing has to be undone.
+pub fn Performance.back_to(self, tick: Size) -> Performance {
+  require tick <= @now()
+
+  var earlier = Performance.new(@score)
+  for cue in @cues {
+    if cue.tick >= tick { break }
+    earlier.advance_to(cue.tick)
+    earlier.cue(cue.seat)
+  }
+
+  earlier.advance_to(tick)
+  earlier
+}
+
+fn Performance.advance_to(edit self, tick: Size) {
+  while @now() < tick { @advance() }
+}
+
 pub data Rating { percent_clean: Int, breaths: Size }
 
 pub fn Performance.rating(self) -> Rating {
   require @is_over()
-  claim result.breaths == @breaths and result.percent_clean == @recording.percent_clean()
+  claim result.breaths == @cues.size and result.percent_clean == @recording.percent_clean()
 
-  Rating { percent_clean: @recording.percent_clean(), breaths: @breaths }
+  Rating { percent_clean: @recording.percent_clean(), breaths: @breaths() }
 }
 
 // Fewer breaths break a tie, so reading the gauges beats going round the choir by rote.

@@ -43,5 +43,38 @@ test "a whole performance agrees with a plain model" (
     for seat, singer in performance.choir.singers { expect singer.air == model.singers[seat].air }
   }
 
-  expect performance.breaths == model.breaths
+  expect performance.breaths() == model.breaths
+}
+
+test "going back gives the performance as it was, before that tick's own cues" (
+  piece: Piece,
+  cues: List<List<Seat>>,
+  pace: Pace,
+  stop: u16,
+) {
+  var performance = Performance.new(piece.score())
+  back = stop % performance.score.length()
+  var then = copy performance
+  for tick in 0..performance.score.length() {
+    if tick == back { then = performance }
+    if tick % pace == 0 and not cues.is_empty() {
+      for seat in cues[tick / pace % cues.size] { performance.cue(seat) }
+    }
+
+    performance.advance()
+  }
+
+  expect performance.back_to(back) == then
+}
+
+test "going back keeps a cue just if it came before that tick, and started a breath" {
+  var performance = Performance.new(Piece.first_breath.score())
+  for seat in [Seat(0), 0, 1] {
+    performance.cue(seat)
+    performance.advance()
+  }
+
+  (tick, kept) = each((0, 0), (1, 1), (2, 1), (3, 2))
+  cues = [Cue { tick: 0, seat: 0 }, Cue { tick: 2, seat: 1 }]
+  expect performance.back_to(tick).cues == cues[..kept]
 }

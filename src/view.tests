@@ -213,7 +213,7 @@ test "a cleaner result replaces the best, and so does one as clean with fewer br
 
   game.press("\r 1")  // Ada's lungs are full, so this breath is wasted.
   game.finish(conductor.next_cue)
-  breaths = game.app.performance.breaths
+  breaths = game.app.performance.breaths()
   game.press(escape)
   expect game.row_with("First Breath").ends_with("best: 100% clean in {breaths} breaths")
 
