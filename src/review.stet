@@ -6,7 +6,7 @@ import ./commentary
 import ./fault { Kind }
 import ./paint
 import ./recording { Incident, Recording }
-import ./score { Dynamic, ticks_per_beat }
+import ./score { Dynamic, beat_of, ticks_per_beat }
 import ./volume_trace { Chart }
 
 // The labels are to the left of this column.
@@ -105,8 +105,6 @@ fn draw_beats(edit frame: Frame, row: Int, length: Size) {
     frame.put(column, row, "{beat_of(tick)}", paint.faint)
   }
 }
-
-fn beat_of(tick: Size) -> Int { tick / ticks_per_beat + 1 }
 
 // Lists the page of incidents that has the selected one.
 fn draw_incidents(edit frame: Frame, top: Int, recording: Recording, selected: Size) {

@@ -4,6 +4,9 @@ import ./singer { Level }
 
 pub const ticks_per_beat = 10
 
+// Beats are counted from 1.
+pub fn beat_of(tick: Size) -> Int { tick / ticks_per_beat + 1 }
+
 pub table Dynamic | level: Level {
   pp              | 4
   p               | 6

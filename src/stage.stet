@@ -7,6 +7,7 @@ import ./paint
 import ./performance { Performance }
 import ./recording { Recording }
 import ./roster
+import ./score { beat_of }
 import ./volume_trace { Chart }
 
 const max_chart_rows = 12
@@ -26,6 +27,7 @@ pub fn draw(edit frame: Frame, app: App) {
   frame.append("  {100 * performance.now() / performance.score.length()}%", paint.faint)
   paint.tallies(edit frame, now_column, 0, performance.recording)
   draw_volume(edit frame, chart, performance)
+  draw_beat(edit frame, choir_top, performance.now())
   draw_markings(edit frame, choir_top, performance)
   roster.draw(edit frame, choir_top, performance.choir, performance.score.chords[performance.now()])
   lanes.draw(edit frame, choir_top, performance)
@@ -59,6 +61,12 @@ fn draw_volume(edit frame: Frame, chart: Chart, performance: Performance) {
       chart.draw_sung(edit frame, column - 1, performance.recording, tick, tick + ticks_per_column)
     }
   }
+}
+
+// The number stands against the line that's being sung, as a bar's does over a score.
+fn draw_beat(edit frame: Frame, row: Int, now: Size) {
+  label = "beat {beat_of(now)} "
+  frame.put(now_column - 1 - label.size, row, label, paint.plain)
 }
 
 fn draw_markings(edit frame: Frame, row: Int, performance: Performance) {

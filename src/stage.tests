@@ -1,4 +1,4 @@
-import ./game { Game }
+import ./game { Game, escape }
 
 test "the alert explains the worst recent fault, and the newest if two are as bad" {
   (later_cues, message) = each(("qwe", "Hole in E4"), ("qw", "Hole in C5"))
@@ -29,5 +29,13 @@ test "a marking goes once it has passed the singers" {
   game.skip(81, _ => none)
   expect game.row_with("Sopranos").contains("┃swell to p")
   game.skip(9, _ => none)
-  expect game.row_with("Sopranos").words().list() == ["Sopranos", "┃"]
+  expect game.row_with("Sopranos").words().list() == ["Sopranos", "beat", "10", "┃"]
+}
+
+test "the stage gives its beat, while singing, in a pause and during a question" {
+  (tick, beat) = each((1, 1), (9, 1), (10, 2), (120, 13), (919, 92))
+  var game = Game.singing(:endless_chord)
+  game.skip(tick, _ => none)
+  game.press(each("", " ", " {escape}"))
+  expect game.screen().contains("beat {beat} ┃")
 }
