@@ -2,6 +2,7 @@
 import ./chord { Seat }
 import ./performance { Performance, Rating, is_cued, is_one_tick_on }
 import ./repertoire { Piece }
+import ./score { ticks_per_beat }
 
 // The choir is `waiting` before the first beat, and during a pause.
 pub type Phase =
@@ -11,6 +12,9 @@ pub type Phase =
   | review(selected: Size)
   | asking_to_leave
   | asking_to_quit
+
+// How a key moves through the piece in a pause.
+pub type Move = beat_back | tick_back | tick_on | beat_on
 
 // Whether the program should go on after a key.
 pub type Outcome = carry_on | quit
@@ -27,6 +31,9 @@ pub type App {
   pub readonly piece: Piece = :first_breath,
   pub readonly tempo: Tempo = :steady,
   pub readonly performance: Performance,
+
+  // The performance as it was at the tick that the player is looking back at.
+  pub readonly earlier: Performance? = none,
   pub readonly best: Map<(Piece, Tempo), Rating> = Map(),
 }
   claim match @phase {
@@ -67,6 +74,11 @@ pub fn App.new() -> App {
   claim result.best.is_empty()
 
   App { performance: Performance.new(Piece.first_breath.score()) }
+}
+
+// What the stage shows.
+pub fn App.shown(self) -> read Performance {
+  if @earlier is some(earlier) { earlier } else { @performance }
 }
 
 pub fn App.select_piece(edit self, step: Int) {
@@ -128,11 +140,30 @@ pub fn App.take_stage(edit self) {
   claim @phase == :waiting and @performance.is_fresh()
 
   @performance = Performance.new(@piece.score())
+  @earlier = none
   @phase = :waiting
 }
 
+pub fn App.look(edit self, move: Move) {
+  if @phase != :waiting { return }
+  @look_at(destination(move, @shown().now()).clamp(0, @performance.now()))
+}
+
+fn destination(move: Move, from: Size) -> Int {
+  match move {
+    :beat_back => from.round_up(ticks_per_beat) - ticks_per_beat
+    :tick_back => from - 1
+    :tick_on => from + 1
+    :beat_on => (from + 1).round_up(ticks_per_beat)
+  }
+}
+
+fn App.look_at(edit self, tick: Size) {
+  @earlier = if tick < @performance.now() { @performance.back_to(tick) } else { none }
+}
+
 pub fn App.resume(edit self) {
-  if @phase == :waiting { @phase = :singing }
+  if @phase == :waiting and @earlier is none { @phase = :singing }
 }
 
 pub fn App.pause(edit self) {

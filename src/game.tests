@@ -40,6 +40,8 @@ pub fn Game.row_with(edit self, text: Str) -> Text {
   screen.lines().first_where(line => line.contains(text)) else panic("no {text} in {screen}")
 }
 
+pub fn Game.help(edit self) -> Text { @screen().lines()[23].trim() }
+
 pub fn Game.press(edit self, keys: Str) {
   @session.send_keys(keys, uses_alt: false)
   _ = @screen()

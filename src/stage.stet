@@ -18,7 +18,7 @@ const alert_ticks = 20
 const written_style = Style { color: :numbered(60) }
 
 pub fn draw(edit frame: Frame, app: App) {
-  performance = app.performance
+  performance = app.shown()
   chart = Chart { top: 1, rows: min(frame.rows - roster.rows - 3, max_chart_rows) }
   choir_top = chart.top + chart.rows
   message_row = choir_top + roster.rows
@@ -37,13 +37,21 @@ pub fn draw(edit frame: Frame, app: App) {
     frame.put(1, message_row, "Leave this piece?", paint.warning)
     paint.key_help(edit frame, [("y", "leave"), ("n", "stay")])
   } else if app.phase == :waiting {
-    message = if performance.now() == 0 { app.piece.hint } else { "Paused." }
-    frame.put(1, message_row, message, paint.warning)
-    paint.key_help(edit frame, [("Space", "sing"), ("Esc", "menu")])
+    draw_pause(edit frame, message_row, app)
   } else {
     draw_alert(edit frame, message_row, performance.recording)
     paint.key_help(edit frame, [("123 qwe asd zxc", "cue a breath"), ("Space", "pause")])
   }
+}
+
+fn draw_pause(edit frame: Frame, row: Int, app: App) {
+  is_at_start = app.performance.now() == 0
+  frame.put(1, row, if is_at_start { app.piece.hint } else { "Paused." }, paint.warning)
+
+  var keys: List<(Str, Str)> = [("Space", "sing")]
+  if not is_at_start { keys.extend([("←→", "look by beats"), (", .", "by ticks")]) }
+  keys.push(("Esc", "menu"))
+  paint.key_help(edit frame, keys)
 }
 
 // The written volume comes in from the right, and what was sung goes out to the left.

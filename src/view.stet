@@ -50,6 +50,10 @@ fn menu_keys(edit app: App) {
 
 fn waiting_keys(edit app: App) {
   if ui.is_pressed(:char(' ')) or ui.is_pressed(:enter) { app.resume() }
+  if ui.is_pressed(:left) { app.look(:beat_back) }
+  if ui.is_pressed(:right) { app.look(:beat_on) }
+  if ui.is_pressed(:char(',')) { app.look(:tick_back) }
+  if ui.is_pressed(:char('.')) { app.look(:tick_on) }
 }
 
 fn singing_keys(edit app: App) {

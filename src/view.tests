@@ -258,8 +258,6 @@ fn in_menu_with_a_result() -> Game {
   game
 }
 
-fn Game.help(edit self) -> Text { @screen().lines()[23].trim() }
-
 test "Esc asks before it leaves a piece, and n goes back to the pause" {
   tick = each(1, 50)
   var game = paused_in_tides(tick)
@@ -304,7 +302,7 @@ test "while a question shows, no other key does anything, and no time passes" {
   game.press(escape)
   (asking, app) = (game.screen(), game.app)
   letters = roster.keys.map(key => "{key}")
-  for key in letters + [escape, " ", "\r", "\t", up, down, left, right] {
+  for key in letters + [escape, " ", "\r", "\t", ",", ".", up, down, left, right] {
     game.press(key)
     game.wait(1)
     expect game.screen() == asking and game.app == app and not game.session.has_quit()
