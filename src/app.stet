@@ -34,6 +34,9 @@ pub type App {
 
   // The performance as it was at the tick that the player is looking back at.
   pub readonly earlier: Performance? = none,
+
+  // Whether a tick has been sung since they came to the stage, even if it has since been dropped.
+  pub readonly has_sung: Bool = false,
   pub readonly best: Map<(Piece, Tempo), Rating> = Map(),
 }
   claim match @phase {
@@ -50,7 +53,7 @@ pub type App {
   }
 
   // Nothing else that the player does can touch the choir, the recording or the best results.
-  claim every method except [take_stage, cue, tick] { @performance == old @performance }
+  claim every method except [take_stage, resume, cue, tick] { @performance == old @performance }
   claim every method except [tick] { identical(@best, old @best) }
 
   // A piece that's under way ends only by being sung to its end, or by a yes.
@@ -67,7 +70,7 @@ pub type App {
   claim if @phase == :asking_to_quit { not @best.is_empty() }
 
 spec fn App.is_under_way(self) -> Bool {
-  @phase is :waiting | :singing | :asking_to_leave and @performance.recording.samples.size > 0
+  @phase is :waiting | :singing | :asking_to_leave and @has_sung
 }
 
 pub fn App.new() -> App {
@@ -105,7 +108,7 @@ pub fn App.escape(edit self) -> Outcome {
 
   match @phase {
     :singing => @phase = :waiting
-    :waiting => @phase = if @performance.now() > 0 { :asking_to_leave } else { :menu }
+    :waiting => @phase = if @has_sung { :asking_to_leave } else { :menu }
     :review(_) => @phase = :menu
     :menu if @best.is_empty() => return :quit
     :menu => @phase = :asking_to_quit
@@ -141,6 +144,7 @@ pub fn App.take_stage(edit self) {
 
   @performance = Performance.new(@piece.score())
   @earlier = none
+  @has_sung = false
   @phase = :waiting
 }
 
@@ -162,8 +166,11 @@ fn App.look_at(edit self, tick: Size) {
   @earlier = if tick < @performance.now() { @performance.back_to(tick) } else { none }
 }
 
+// Sings on from the tick that's shown, and drops all that came after it.
 pub fn App.resume(edit self) {
-  if @phase == :waiting and @earlier is none { @phase = :singing }
+  if @phase != :waiting { return }
+  if @earlier.take() is some(earlier) { @performance = earlier }
+  @phase = :singing
 }
 
 pub fn App.pause(edit self) {
@@ -188,11 +195,14 @@ pub fn App.tick(edit self) {
     identical(self, old self)
   }
 
-  // A best result changes just when its piece is finished at its tempo, and it's beaten.
+  // A best result changes just when its piece is finished at its tempo, and it's beaten. A
+  // rehearsal doesn't count.
   claim every key: (Piece, Tempo) {
     was = (old @best).get(key)
-    is_finished =
-      key == (old @piece, old @tempo) and old @phase == :singing and @performance.is_over()
+    is_finished = key == (old @piece, old @tempo)
+      and old @phase == :singing
+      and @performance.is_over()
+      and not @performance.is_rehearsal
     if is_finished and (was is none or (was is some(best) and @performance.rating().beats(best))) {
       @best.get(key) == @performance.rating()
     } else {
@@ -207,12 +217,15 @@ pub fn App.tick(edit self) {
 
   if @phase != :singing { return }
   @performance.advance()
+  @has_sung = true
   if not @performance.is_over() { return }
+
+  @phase = :review(0)
+  if @performance.is_rehearsal { return }
 
   rating = @performance.rating()
   edit best = @best.get_or_insert((@piece, @tempo), rating)
   if rating.beats(best) { best = rating }
-  @phase = :review(0)
 }
 
 // Moves through the review's incidents, and round from the last to the first.

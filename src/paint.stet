@@ -1,6 +1,7 @@
 // The styles and small drawings that the screens share.
 import extra/tui { Frame, Style }
 import ./fault { Kind }
+import ./performance { Performance }
 import ./recording { Recording }
 
 pub const plain = Style {}
@@ -17,6 +18,11 @@ pub fn key_help(edit frame: Frame, keys: [(Str, Str)]) {
     frame.append(key, strong)
     frame.append(" {action}   ", faint)
   }
+}
+
+// Follows a title, to say that the piece is being rehearsed.
+pub fn rehearsal_label(edit frame: Frame, performance: Performance) {
+  if performance.is_rehearsal { frame.append("  Rehearsal", warning) }
 }
 
 pub table fault_style(kind: Kind) -> Style {

@@ -12,13 +12,17 @@ pub type Performance {
   pub readonly choir: Choir,
   pub readonly recording: Recording,
   pub readonly cues: List<Cue> = [],
+  pub readonly is_rehearsal: Bool = false,
 }
   // The recording is of this score, with no tick skipped or repeated.
   claim @recording.samples.size <= @score.chords.size
   claim every tick, sample in @recording.samples { sample.chord == @score.chords[tick] }
 
 pub spec fn Performance.is_fresh(self) -> Bool {
-  @now() == 0 and @cues.is_empty() and every singer in @choir.singers { singer.is_rested() }
+  @now() == 0
+    and @cues.is_empty()
+    and not @is_rehearsal
+    and every singer in @choir.singers { singer.is_rested() }
 }
 
 pub fn Performance.new(take score: Score) -> Performance {
@@ -45,6 +49,7 @@ pub spec fn is_cued(before: Performance, seat: Seat, after: Performance) -> Bool
   cues_seat(before.choir, seat, after.choir)
     and after.cues == (if starts_breath { before.cues + [cue] } else { before.cues })
     and after.recording == before.recording
+    and after.is_rehearsal == before.is_rehearsal
     and after.score == before.score
 }
 
@@ -62,6 +67,7 @@ pub spec fn is_one_tick_on(before: Performance, after: Performance) -> Bool {
     and sings_tick(before.choir, sample, after.choir)
     and after.choir == after_singing(before.choir, sample.chord)
     and after.cues == before.cues
+    and after.is_rehearsal == before.is_rehearsal
     and after.score == before.score
 }
 
@@ -73,11 +79,12 @@ pub fn Performance.advance(edit self) {
 }
 
 // The performance as it was at this tick, before that tick's own cues. A rested choir sings it
-// again by the real rules, so nothing has to be undone.
+// again by the real rules, so nothing has to be undone. Whatever is sung on from it is a rehearsal.
 pub fn Performance.back_to(self, tick: Size) -> Performance {
   require tick <= @now()
 
   var earlier = Performance.new(@score)
+  earlier.is_rehearsal = true
   for cue in @cues {
     if cue.tick >= tick { break }
     earlier.advance_to(cue.tick)

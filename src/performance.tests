@@ -64,7 +64,7 @@ test "going back gives the performance as it was, before that tick's own cues" (
     performance.advance()
   }
 
-  expect performance.back_to(back) == then
+  expect performance.back_to(back) == Performance { ..then, is_rehearsal: true }
 }
 
 test "going back keeps a cue just if it came before that tick, and started a breath" {

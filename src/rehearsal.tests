@@ -1,9 +1,13 @@
 // These tests look back and rehearse, through the game's keys and its screen.
 import ./chord { Seat }
-import ./game { Game, escape, left, right }
+import ./fault { Kind }
+import ./game { Game, down, escape, left, right }
 import ./performance { Performance }
 
 const hint_order: [Seat; 12] = [0, 3, 6, 9, 1, 4, 7, 10, 2, 5, 8, 11]
+
+const leave_question = "Leave this piece?"
+const rehearsal_message = "Singing on from here will be a rehearsal, and sets no best result."
 
 // First Breath's order of keys, one every 10 ticks from tick 0.
 fn by_hint(performance: Performance) -> Seat? {
@@ -15,6 +19,8 @@ fn Game.tick_shown(self) -> Size { @app.shown().now() }
 
 // The screen without its message and key help.
 fn Game.stage(edit self) -> Text { @screen().lines()[..22].join("\n") }
+
+fn Game.says_rehearsal(edit self) -> Bool { @screen().contains("Rehearsal") }
 
 fn Game.expect_best(edit self, title: Str, best: Str) {
   @press(escape)
@@ -36,6 +42,7 @@ test "looking back and coming forward again is just a pause" {
 
   expect game.screen() == paused and game.app == app
   game.finish(by_hint)
+  expect not game.says_rehearsal()
   game.expect_best("First Breath", "100% clean in 36 breaths")
 }
 
@@ -81,6 +88,8 @@ test "the key help offers to look back once there's a tick to look at" {
   expect game.help() == "123 qwe asd zxc cue a breath   Space pause"
   game.press(" ")
   expect game.help() == "Space sing   ←→ look by beats   , . by ticks   Esc menu"
+  game.press(",")
+  expect game.help() == "Space rehearse from here   ←→ look by beats   , . by ticks   Esc menu"
 }
 
 test "the keys for looking back do nothing while singing" {
@@ -96,4 +105,84 @@ test "the next piece doesn't open at the tick where the last was left" {
   game.wait(15)
   game.press(" {left}{escape}y\r")
   expect game.app == Game.on_stage().app
+}
+
+test "Esc asks at any tick, and a rehearsal sets no first result" {
+  var game = Game.singing(:tides)
+  game.wait(55)
+  game.press(" {left.repeat(10)}")
+  first_beat = game.screen()
+  expect game.stage() == Game.after_keys("{down}\r").stage() and first_beat.contains("beat 1 ┃")
+
+  game.press("{escape.repeat(10)}{right}")
+  expect game.screen().contains(leave_question) and game.tick_shown() == 0
+  game.press("n")
+  expect game.screen() == first_beat
+  game.press(right.repeat(5))
+  expect game.tick_shown() == 50
+  game.press(right)
+  expect game.tick_shown() == 55
+
+  game.press(", ")
+  game.finish(_ => none)
+  expect game.says_rehearsal() and game.screen().contains("% clean")
+  game.press(escape)
+  expect not game.screen().contains("best")
+  game.press(escape)
+  expect game.session.has_quit()
+}
+
+test "Space or Enter at an earlier tick starts a rehearsal, at the same tempo" {
+  var game = Game.after_keys("{right}\r ")
+  game.wait(25)
+  game.press("1 {left}{left}")
+  expect game.screen().contains(rehearsal_message) and not game.says_rehearsal()
+
+  game.press(each(" ", "\r"))
+  expect game.says_rehearsal() and game.app.tempo == :brisk
+  game.wait(3)
+  game.press(" {right}")
+  expect game.tick_shown() == 13 and game.app.performance.breaths() == 0
+  expect game.says_rehearsal() and game.screen().contains("Paused.")
+}
+
+test "going back to tick 0 is still a rehearsal, and Esc still asks" {
+  var game = Game.singing(:first_breath)
+  game.wait(1)
+  game.press(" , {escape.repeat(10)}")
+  expect game.says_rehearsal() and game.screen().contains(leave_question)
+  game.press("n")
+  game.finish(by_hint)
+  expect game.says_rehearsal() and game.screen().contains("100% clean") and game.app.best.is_empty()
+}
+
+test "a breath carries on across the join, and its fault counts once" {
+  var game = Game.after_keys("\r 123"), unbroken = Game.after_keys("\r 123")
+  game.wait(20)
+  game.press(" {left}{left}..... ")
+  game.finish(by_hint)
+  unbroken.skip(5, _ => none)
+  unbroken.finish(by_hint)
+  expect game.screen().contains("○ 1 hole ")
+  expect game.screen().replace("Rehearsal", "         ") == unbroken.screen()
+}
+
+test "all of a rehearsal's stage fits in the smallest window, and a smaller one ignores the keys" {
+  var game = Game.singing(:endless_chord)
+  game.skip(1, _ => none)
+  game.press(" , ")
+  game.skip(915, _ => none)
+  game.press(" {left}{left}")
+
+  screen = game.screen()
+  counts = Kind.all.map(kind => game.app.shown().recording.count(kind))
+  expect screen.lines()[0]
+    == " The Endless Chord  97%  Rehearsal  ○ {counts[0]} holes  ! {counts[1]} scrambles  ▼ {counts[2]} lurches"
+  expect screen.contains("beat 91 ┃") and screen.lines()[22].trim() == rehearsal_message
+  expect game.help().ends_with("Esc menu")
+
+  game.session.resize((79, 24))
+  game.press(each(left, right, ",", ".", " "))
+  game.session.resize((80, 24))
+  expect game.screen() == screen and game.tick_shown() == 900
 }

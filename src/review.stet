@@ -22,6 +22,7 @@ pub fn draw(edit frame: Frame, app: App, selected: Size) {
   axis_row = marks_top + Kind.all.size
 
   frame.put(1, 0, app.piece.title, paint.strong)
+  paint.rehearsal_label(edit frame, app.performance)
   paint.tallies(edit frame, verdict_column, 0, recording)
   has_hole = recording.count(:hole) > 0
   rating = app.performance.rating()

@@ -25,6 +25,7 @@ pub fn draw(edit frame: Frame, app: App) {
 
   frame.put(1, 0, app.piece.title, paint.strong)
   frame.append("  {100 * performance.now() / performance.score.length()}%", paint.faint)
+  paint.rehearsal_label(edit frame, app.performance)
   paint.tallies(edit frame, now_column, 0, performance.recording)
   draw_volume(edit frame, chart, performance)
   draw_beat(edit frame, choir_top, performance.now())
@@ -46,9 +47,14 @@ pub fn draw(edit frame: Frame, app: App) {
 
 fn draw_pause(edit frame: Frame, row: Int, app: App) {
   is_at_start = app.performance.now() == 0
-  frame.put(1, row, if is_at_start { app.piece.hint } else { "Paused." }, paint.warning)
+  (message, action) = if app.earlier is not none {
+    ("Singing on from here will be a rehearsal, and sets no best result.", "rehearse from here")
+  } else {
+    (if is_at_start { app.piece.hint } else { "Paused." }, "sing")
+  }
 
-  var keys: List<(Str, Str)> = [("Space", "sing")]
+  frame.put(1, row, message, paint.warning)
+  var keys: List<(Str, Str)> = [("Space", action)]
   if not is_at_start { keys.extend([("←→", "look by beats"), (", .", "by ticks")]) }
   keys.push(("Esc", "menu"))
   paint.key_help(edit frame, keys)
