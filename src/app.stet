@@ -1,6 +1,6 @@
 // Where the player is in the game, and what they can do there.
 import ./chord { Seat }
-import ./performance { Performance, Rating, is_cued, is_one_tick_on }
+import ./performance { Cue, Performance, Rating, is_cued, is_one_tick_on }
 import ./repertoire { Piece }
 import ./score { ticks_per_beat }
 
@@ -83,6 +83,9 @@ pub fn App.new() -> App {
 pub fn App.shown(self) -> read Performance {
   if @earlier is some(earlier) { earlier } else { @performance }
 }
+
+// The cues that hadn't yet been given at the tick that's shown.
+pub fn App.cues_to_come(self) -> [Cue] { @performance.cues[@shown().cues.size..] }
 
 pub fn App.select_piece(edit self, step: Int) {
   if @phase != :menu { return }

@@ -3,7 +3,7 @@ import extra/tui { Frame, Style }
 import ./chord { Chord, Seat, seats, singer_count }
 import ./forecast
 import ./paint
-import ./performance { Performance }
+import ./performance { Cue, Performance }
 import ./roster
 
 // This divides a beat, so every change of notes falls on the edge of a column.
@@ -14,12 +14,13 @@ pub const now_column = 36
 
 const note_column = 32
 const note_colors: [u8; 8] = [75, 141, 79, 211, 253, 150, 176, 37]
+const cue_style = Style { color: :numbered(117), bold: true }
 
 pub fn column_of(tick: Size, now: Size) -> Int {
   now_column + tick / ticks_per_column - now / ticks_per_column
 }
 
-pub fn draw(edit frame: Frame, top: Int, performance: Performance) {
+pub fn draw(edit frame: Frame, top: Int, performance: Performance, cues_to_come: [Cue]) {
   now = performance.now()
   ahead = performance.score.chords[now..].first_items(frame.columns * ticks_per_column)
   gasps = forecast.next_gasps(performance)
@@ -40,6 +41,10 @@ pub fn draw(edit frame: Frame, top: Int, performance: Performance) {
   }
 
   draw_notes(edit frame, note_column, top, ahead[0], solo_label: "")
+
+  for cue in cues_to_come {
+    frame.put(column_of(cue.tick, now), top + roster.row_of(cue.seat), "v", cue_style)
+  }
 
   // These come last. A label scrolls along with a ×, and so would hide it until it was too late.
   for seat in seats {

@@ -1,5 +1,5 @@
 import ./conductor
-import ./game { Game }
+import ./game { Game, left, right }
 import ./repertoire { Piece }
 import ./screen { Screen }
 
@@ -160,4 +160,50 @@ test "a singer has a × just if they would gasp before the piece ends" {
   game.press("1")
   game.expect_mark(ada, none)
   game.expect_mark(cleo, 314)
+}
+
+// The singer and the column of each v, counted from the one that's being sung.
+fn Game.cue_marks(edit self) -> List<(Int, Int)> {
+  screen = Screen.of(@frame())
+  var marks = List<(Int, Int)>()
+  for seat in seats {
+    for column, glyph in screen.lane(seat, 36).char_list() {
+      if glyph == 'v' { marks.push((seat, column)) }
+    }
+  }
+
+  marks
+}
+
+test "a v marks each cue still to come that started a breath, until singing on drops it" {
+  var game = Game.singing(:first_breath)
+  game.wait(10)
+  game.press("1")
+  game.wait(4)
+  game.press("1")  // Ada is still breathing, so this does nothing.
+  game.wait(16)
+  game.press("12 ")
+  expect game.cue_marks().is_empty()
+
+  game.press(left.repeat(2))
+  expect game.cue_marks() == [(ada, 0), (ada, 10), (bea, 10)]
+  game.press(".")
+  expect game.cue_marks() == [(ada, 10), (bea, 10)]
+  game.press("  ")
+  expect game.cue_marks().is_empty()
+  game.press(left.repeat(2))
+  expect game.cue_marks() == [(ada, 5)]
+  game.press(right.repeat(2))
+  expect game.cue_marks().is_empty()
+}
+
+test "a v is drawn over a label, and under a ×, which ignores it" {
+  var game = Game.singing(:first_breath, columns: 160)
+  game.skip(82, _ => none)
+  game.press("q")
+  game.skip(124, _ => none)
+  game.press("2 {left.repeat(14)}")
+  expect game.row_with("Dara").contains("┃━━━━━╭v4━")
+  expect game.cue_marks() == [(dara, 6)]
+  expect Screen.of(game.frame()).lane(bea, 36).char_list().find('×') == 207 / 2 - 70 / 2
 }

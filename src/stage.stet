@@ -31,7 +31,7 @@ pub fn draw(edit frame: Frame, app: App) {
   draw_beat(edit frame, choir_top, performance.now())
   draw_markings(edit frame, choir_top, performance)
   roster.draw(edit frame, choir_top, performance.choir, performance.score.chords[performance.now()])
-  lanes.draw(edit frame, choir_top, performance)
+  lanes.draw(edit frame, choir_top, performance, app.cues_to_come())
   for row in chart.top..message_row { frame.put(now_column - 1, row, "┃", paint.plain) }
 
   if app.phase == :asking_to_leave {
