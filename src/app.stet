@@ -26,6 +26,12 @@ pub table Tempo | tick: Duration {
   brisk         | 75ms
 }
 
+// A review to return to, and the incident that was selected in it.
+pub data Review { performance: Performance, selected: Size }
+
+// How many beats before a fault its rehearsal opens.
+const lead_in_beats = 4
+
 pub type App {
   pub readonly phase: Phase = :menu,
   pub readonly piece: Piece = :first_breath,
@@ -37,11 +43,15 @@ pub type App {
 
   // Whether a tick has been sung since they came to the stage, even if it has since been dropped.
   pub readonly has_sung: Bool = false,
+
+  // This is none if they came to the stage for a fresh performance.
+  pub readonly came_from: Review? = none,
   pub readonly best: Map<(Piece, Tempo), Rating> = Map(),
 }
   claim match @phase {
     :menu | :asking_to_quit => true
-    :waiting | :singing | :asking_to_leave => not @performance.is_over()
+    :singing => not @performance.is_over()
+    :waiting | :asking_to_leave => not @shown().is_over()
     :review(selected) =>
       @performance.is_over() and selected < max(@performance.recording.incidents.size, 1)
   }
@@ -53,7 +63,9 @@ pub type App {
   }
 
   // Nothing else that the player does can touch the choir, the recording or the best results.
-  claim every method except [take_stage, resume, cue, tick] { @performance == old @performance }
+  claim every method except [take_stage, resume, cue, tick, escape, answer_yes, leave_stage] {
+    @performance == old @performance
+  }
   claim every method except [tick] { identical(@best, old @best) }
 
   // A piece that's under way ends only by being sung to its end, or by a yes.
@@ -68,6 +80,11 @@ pub type App {
 
   claim if @phase == :asking_to_leave { @is_under_way() }
   claim if @phase == :asking_to_quit { not @best.is_empty() }
+
+// Where leaving the stage leads.
+spec fn App.way_out(self) -> Phase {
+  if @came_from is some(review) { :review(review.selected) } else { :menu }
+}
 
 spec fn App.is_under_way(self) -> Bool {
   @phase is :waiting | :singing | :asking_to_leave and @has_sung
@@ -103,7 +120,8 @@ pub fn App.escape(edit self) -> Outcome {
   claim (result == :quit) == (old @phase == :menu and (old @best).is_empty())
   claim match old @phase {
     :singing => @phase == :waiting
-    :waiting => @phase == if (old self).is_under_way() { :asking_to_leave } else { :menu }
+    :waiting => @phase
+      == if (old self).is_under_way() { :asking_to_leave } else { (old self).way_out() }
     :review(_) => @phase == :menu
     :menu => result == :quit or @phase == :asking_to_quit
     :asking_to_leave | :asking_to_quit => @phase == old @phase
@@ -111,7 +129,8 @@ pub fn App.escape(edit self) -> Outcome {
 
   match @phase {
     :singing => @phase = :waiting
-    :waiting => @phase = if @has_sung { :asking_to_leave } else { :menu }
+    :waiting if @has_sung => @phase = :asking_to_leave
+    :waiting => @leave_stage()
     :review(_) => @phase = :menu
     :menu if @best.is_empty() => return :quit
     :menu => @phase = :asking_to_quit
@@ -123,9 +142,9 @@ pub fn App.escape(edit self) -> Outcome {
 
 pub fn App.answer_yes(edit self) -> Outcome {
   claim (result == :quit) == (old @phase == :asking_to_quit)
-  claim @phase == if old @phase == :asking_to_leave { :menu } else { old @phase }
+  claim @phase == if old @phase == :asking_to_leave { (old self).way_out() } else { old @phase }
 
-  if @phase == :asking_to_leave { @phase = :menu }
+  if @phase == :asking_to_leave { @leave_stage() }
   if @phase == :asking_to_quit { :quit } else { :carry_on }
 }
 
@@ -140,20 +159,42 @@ pub fn App.answer_no(edit self) {
   if @phase == :asking_to_quit { @phase = :menu }
 }
 
+fn App.leave_stage(edit self) {
+  @earlier = none
+  @has_sung = false
+  if @came_from.take() is some(review) {
+    @performance = review.performance
+    @phase = :review(review.selected)
+  } else {
+    @phase = :menu
+  }
+}
+
 // Readies a rested choir at the start of the piece.
 pub fn App.take_stage(edit self) {
   require @phase is :menu | :review(_)
   claim @phase == :waiting and @performance.is_fresh()
 
   @performance = Performance.new(@piece.score())
-  @earlier = none
-  @has_sung = false
+  @phase = :waiting
+}
+
+// Opens the stage from the review, a few beats before the selected incident.
+pub fn App.revisit_incident(edit self) {
+  :review(selected) = @phase else return
+  start = @performance.recording.incidents.get(selected)?.start else 0
+  @earlier = @performance.back_to(max(start / ticks_per_beat - lead_in_beats, 0) * ticks_per_beat)
+  @came_from = Review { performance: @performance, selected }
   @phase = :waiting
 }
 
 pub fn App.look(edit self, move: Move) {
   if @phase != :waiting { return }
-  @look_at(destination(move, @shown().now()).clamp(0, @performance.now()))
+
+  // The stage needs a tick to sing, so it can't show the very end of a finished piece.
+  furthest = min(@performance.now(), @performance.score.length() - 1)
+  tick = destination(move, @shown().now()).clamp(0, furthest)
+  @earlier = if tick < @performance.now() { @performance.back_to(tick) } else { none }
 }
 
 fn destination(move: Move, from: Size) -> Int {
@@ -163,10 +204,6 @@ fn destination(move: Move, from: Size) -> Int {
     :tick_on => from + 1
     :beat_on => (from + 1).round_up(ticks_per_beat)
   }
-}
-
-fn App.look_at(edit self, tick: Size) {
-  @earlier = if tick < @performance.now() { @performance.back_to(tick) } else { none }
 }
 
 // Sings on from the tick that's shown, and drops all that came after it.
@@ -223,6 +260,8 @@ pub fn App.tick(edit self) {
   @has_sung = true
   if not @performance.is_over() { return }
 
+  @has_sung = false
+  @came_from = none
   @phase = :review(0)
   if @performance.is_rehearsal { return }
 

@@ -1,6 +1,8 @@
 // These tests look back and rehearse, through the game's keys and its screen.
+import extra/term_ui as ui
 import ./chord { Seat }
 import ./fault { Kind }
+import ./forecast
 import ./game { Game, down, escape, left, right }
 import ./performance { Performance }
 
@@ -96,7 +98,7 @@ test "the keys for looking back do nothing while singing" {
   var game = Game.singing(:tides)
   game.wait(15)
   before = game.app
-  game.press(each(left, right, ",", "."))
+  game.press(each(left, right, ",", ".", "r"))
   expect game.app == before
 }
 
@@ -185,4 +187,160 @@ test "all of a rehearsal's stage fits in the smallest window, and a smaller one 
   game.press(each(left, right, ",", ".", " "))
   game.session.resize((80, 24))
   expect game.screen() == screen and game.tick_shown() == 900
+}
+
+// The review of Parting Ways, sung with one cue, for Ada at tick 150.
+fn after_one_cue() -> Game {
+  var game = Game.singing(:parting_ways, columns: 160)
+  game.finish(performance => if performance.now() == 150 { 0 } else { none })
+  expect game.screen().contains("30% clean in 1 breath ")
+  expect game.screen().contains("Fault 1 of 83")
+  game
+}
+
+fn Game.air(self, seat: Seat) -> Int { @app.shown().choir.singers[seat].air }
+
+// The column of this glyph on a singer's line, as the first tick that it stands for.
+fn Game.tick_of(edit self, glyph: Char, name: Str) -> Int? {
+  column = try @row_with(name).char_list()[36..].find(glyph)
+  2 * (@tick_shown() / 2 + column)
+}
+
+fn Game.tallies(edit self) -> Text {
+  "○{@row_with(@app.piece.title).cut_text("○").1 else panic("no tallies")}"
+}
+
+test "r opens the stage four beats before the fault, and Esc returns with no question" {
+  var game = after_one_cue()
+  (review, app) = (game.screen(), game.app)
+  expect ui.highlighted_text(game.frame()).contains("beat 17")
+
+  game.press("r")
+  expect game.screen().contains("beat 13 ┃") and game.tick_shown() == 120
+  expect game.tallies() == "○ 0 holes  ! 0 scrambles  ▼ 0 lurches"
+  expect (game.air(0), game.air(1), game.air(2)) == (380, 280, 480)
+  expect forecast.next_gasps(game.app.shown())[..3] == [some(179), some(167), some(187)]
+  expect game.tick_of('×', "Ada") == 178 and game.tick_of('×', "Cleo") == 186
+  expect game.tick_of('v', "Ada") == 150
+  expect game.stage().replace("Ivo", "").replace("Lev", "").replace("divide", "").count("v") == 1
+  expect game.help().ends_with("Esc review") and not game.says_rehearsal()
+
+  game.press(right.repeat(3))
+  before_cue = game.screen()
+  expect not game.row_with("Ada").contains("breath") and game.air(0) == 200
+  expect game.tick_of('×', "Bea") == 166
+  game.press(".")
+  expect game.row_with("Ada").contains("breath") and game.tick_of('v', "Ada") is none
+  expect game.tick_of('×', "Bea") == 160
+  game.press(left)
+  expect game.screen() == before_cue and game.tick_shown() == 150
+
+  game.press(escape)
+  expect game.screen() == review and game.app == app
+}
+
+test "a gasp and its cover carry on into a rehearsal, whose review can be rehearsed too" {
+  var game = after_one_cue()
+  incidents = game.app.performance.recording.incidents
+  game.press("r{right.repeat(4)}.....")
+  expect game.tick_shown() == 165 and game.row_with("Bea").contains("GASP!")
+  expect game.row_with("Ada").contains("+3") and game.row_with("Cleo").contains("+3")
+  expect game.tallies() == "○ 0 holes  ! 1 scramble  ▼ 1 lurch"
+
+  game.press(" 2")
+  game.finish(_ => none)
+  expect game.says_rehearsal() and game.screen().contains("30% clean in 1 breath ")
+  expect game.app.performance.recording.incidents == incidents
+
+  game.press("r{right.repeat(3)}")
+  expect game.tick_shown() == 150 and game.says_rehearsal()
+  game.finish(_ => none)
+  expect game.says_rehearsal() and game.screen().contains("36% clean in 0 breaths")
+  expect game.tallies() == "○ 20 holes  ! 53 scrambles  ▼ 12 lurches"
+  game.expect_best("Parting Ways", "30% clean in 1 breath")
+}
+
+test "a flawless rehearsal leaves the best alone, and a fresh performance after it sets one" {
+  var game = Game.singing(:first_breath)
+  game.skip(100, by_hint)
+  game.press("1qaz")
+  game.wait(1)
+  game.finish(by_hint)
+  expect game.screen().contains("85% clean in 38 breaths")
+
+  game.press("r")
+  expect game.tick_shown() == 60
+  game.finish(by_hint)
+  expect game.says_rehearsal() and game.screen().contains("100% clean in 36 breaths")
+  expect game.app.best.values().map(best => best.summary()) == ["85% clean in 38 breaths"]
+
+  game.press("\r")
+  expect game.screen() == Game.on_stage().screen()
+  game.finish(by_hint)
+  expect not game.says_rehearsal()
+  game.expect_best("First Breath", "100% clean in 36 breaths")
+}
+
+test "leaving a rehearsal returns to its review as it was, and asks if a tick has been sung" {
+  var game = after_one_cue()
+  game.press(down.repeat(2))
+  (review, app) = (game.screen(), game.app)
+  expect review.contains("Fault 3 of 83") and ui.highlighted_text(game.frame()).contains("beat 19")
+
+  game.press("R")
+  expect game.tick_shown() == 140
+  game.press(" 2")
+  ticks = each(0, 10)
+  game.wait(ticks)
+  game.press(escape.repeat(2))
+  expect game.screen().contains(leave_question) == (ticks > 0)
+  game.press("y")
+  expect game.screen() == review and game.app == app and not game.says_rehearsal()
+}
+
+test "a finished piece can be looked through from tick 0 to its last tick" {
+  var game = Game.singing(:first_breath)
+  game.skip(20, _ => none)
+  game.press("123")
+  game.finish(_ => none)
+  expect ui.highlighted_text(game.frame()).contains("beat  3")
+
+  game.press("r")
+  start = game.screen()
+  game.press("{left},")
+  expect game.tick_shown() == 0 and game.screen() == start
+
+  game.press("{right.repeat(40)}.")
+  expect game.tick_shown() == 359 and game.screen().contains("beat 36 ┃")
+  expect game.screen().contains(rehearsal_message)
+  game.press(" ")
+  game.wait(1)
+  expect game.says_rehearsal() and game.screen().contains("65% clean in 3 breaths")
+}
+
+test "r opens at tick 0 after a flawless performance" {
+  var game = Game.on_stage()
+  game.finish(by_hint)
+  expect game.help() == "↑↓ look at each fault   r rehearse   Enter sing it again   Esc menu"
+  game.press("r")
+  expect game.app.phase == :waiting and game.tick_shown() == 0
+}
+
+test "a fresh performance from a review leads back to the menu" {
+  var game = after_one_cue()
+  game.press("r{escape}\r")
+  expect game.help() == "Space sing   Esc menu"
+  game.press(escape)
+  expect game.app.phase == :menu
+}
+
+test "r works only in a review that shows, and the keys for ticks only in a pause" {
+  (keys, columns, pressed) =
+    each((escape, 80, "r,."), ("r", 80, "r"), ("", 80, ",."), ("", 79, "r"))
+  var game = after_one_cue()
+  game.press(keys)
+  before = game.app
+  game.session.resize((columns, 24))
+  game.press(pressed)
+  expect game.app == before
 }

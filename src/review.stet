@@ -35,6 +35,7 @@ pub fn draw(edit frame: Frame, app: App, selected: Size) {
   draw_incidents(edit frame, axis_row + 2, recording, selected)
   paint.key_help(edit frame, [
     ("↑↓", "look at each fault"),
+    ("r", "rehearse"),
     ("Enter", "sing it again"),
     ("Esc", "menu"),
   ])

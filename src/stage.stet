@@ -56,7 +56,7 @@ fn draw_pause(edit frame: Frame, row: Int, app: App) {
   frame.put(1, row, message, paint.warning)
   var keys: List<(Str, Str)> = [("Space", action)]
   if not is_at_start { keys.extend([("←→", "look by beats"), (", .", "by ticks")]) }
-  keys.push(("Esc", "menu"))
+  keys.push(("Esc", if app.came_from is none { "menu" } else { "review" }))
   paint.key_help(edit frame, keys)
 }
 

@@ -70,6 +70,7 @@ fn review_keys(edit app: App) {
   if ui.is_pressed(:up) or ui.is_pressed(:left) { app.select_incident(-1) }
   if ui.is_pressed(:down) or ui.is_pressed(:right) { app.select_incident(1) }
   if ui.is_pressed(:enter) { app.take_stage() }
+  if is_typed('r') { app.revisit_incident() }
 }
 
 fn question_keys(edit app: App) {

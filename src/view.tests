@@ -302,7 +302,7 @@ test "while a question shows, no other key does anything, and no time passes" {
   game.press(escape)
   (asking, app) = (game.screen(), game.app)
   letters = roster.keys.map(key => "{key}")
-  for key in letters + [escape, " ", "\r", "\t", ",", ".", up, down, left, right] {
+  for key in letters + [escape, " ", "\r", "\t", ",", ".", "r", up, down, left, right] {
     game.press(key)
     game.wait(1)
     expect game.screen() == asking and game.app == app and not game.session.has_quit()
