@@ -1,10 +1,12 @@
 // These tests look back and rehearse, through the game's keys and its screen.
 import extra/term_ui as ui
+import ./app { Move }
 import ./chord { Seat }
 import ./fault { Kind }
 import ./forecast
 import ./game { Game, down, escape, left, right }
 import ./performance { Performance }
+import ./repertoire { Piece }
 
 const hint_order: [Seat; 12] = [0, 3, 6, 9, 1, 4, 7, 10, 2, 5, 8, 11]
 
@@ -343,4 +345,100 @@ test "r works only in a review that shows, and the keys for ticks only in a paus
   game.session.resize((columns, 24))
   game.press(pressed)
   expect game.app == before
+}
+
+// Every key that a player has typed for a singer, whether or not it started a breath.
+data Typed { tick: Int, seat: Seat }
+
+// Types these keys at their ticks, and pauses at `end` or reaches the review, without going back.
+fn unbroken(piece: Piece, typed: [Typed], end: Int) -> Game {
+  var game = Game.singing(piece)
+  for tick in 0..=end {
+    for key in typed {
+      if key.tick == tick { game.app.cue(key.seat) }
+    }
+
+    if tick < end { game.app.tick() }
+  }
+
+  game.app.pause()
+  game
+}
+
+// Expects the same screen, apart from the label, each v, the message and the key help.
+fn Game.expect_same_as(edit self, take other: Game) {
+  expected = other.stage().char_list()
+  drawn = @stage().replace("Rehearsal", "         ").char_list()
+  expect drawn.size == expected.size
+  for at, glyph in drawn {
+    expect glyph == expected[at] or (glyph == 'v' and expected[at] != '×')
+  }
+
+  (shown, straight) = (@app.shown(), other.app.performance)
+  expect shown.choir == straight.choir and shown.recording == straight.recording
+  expect shown.breaths() == straight.breaths()
+}
+
+// The player sings, pausing just after their last cue, and then looks about.
+data Retake { cues: List<(u8, Seat)>, beats_back: u8, moves: List<Move> }
+
+table key_for(move: Move) -> Str {
+  :beat_back => left
+  :tick_back => ","
+  :tick_on   => "."
+  :beat_on   => right
+}
+
+test "however often they go back, it's one unbroken performance with the kept cues" (
+  piece: Piece,
+  retakes: List<Retake>,
+) {
+  set_time_limit(120s)
+  length = piece.score().length()
+  var game = Game.after_keys("{down.repeat(Int(piece))}\r")
+  var typed = List<Typed>(), now = 0, is_rehearsal = false, has_result = false
+  for retake in retakes.first_items(5) {
+    game.press(" ")
+    for (gap, seat) in retake.cues {
+      game.skip(gap % 64, _ => none)
+      now = min(now + gap % 64, length)
+      if now == length { break }
+      game.app.cue(seat)
+      typed.push(Typed { tick: now, seat })
+    }
+
+    furthest = now
+    if furthest == length {
+      game.expect_same_as(unbroken(piece, typed, length))
+      has_result = has_result or not is_rehearsal
+      fault_beat = (game.app.performance.recording.incidents.first()?.start else 0) / 10 + 1
+      now = if fault_beat > 4 { (fault_beat - 5) * 10 } else { 0 }
+      game.press("r")
+    } else {
+      game.press(" ")
+    }
+
+    for move in List.filled(retake.beats_back % 4, Move.beat_back) + retake.moves.first_items(5) {
+      game.press(key_for(move))
+      loop {
+        next = if move is :beat_back | :tick_back { now - 1 } else { now + 1 }
+        if next < 0 or next > furthest or next == length { break }
+        now = next
+        if now % 10 == 0 or move is :tick_back | :tick_on { break }
+      }
+    }
+
+    expect game.says_rehearsal() == is_rehearsal and game.app.best.is_empty() != has_result
+    if now < furthest {
+      typed.retain(key => key.tick < now)
+      is_rehearsal = true
+    }
+
+    game.expect_same_as(unbroken(piece, typed, now))
+  }
+
+  best = game.app.best
+  game.finish(_ => none)
+  game.expect_same_as(unbroken(piece, typed, length))
+  expect game.says_rehearsal() == is_rehearsal and (game.app.best == best) == is_rehearsal
 }
