@@ -225,7 +225,17 @@ pub fn Choir.sing(edit self, chord: Chord) -> Sample {
   sample
 }
 
-// A claim can't make a call that edits the choir, so it goes through this.
+// A claim can't make a call that edits the choir, so it goes through these.
+pub fn after_cue(take choir: Choir, seat: Seat) -> Choir {
+  choir.cue(seat)
+  choir
+}
+
+pub fn sample_of(choir: Choir, chord: Chord) -> Sample {
+  var singing = copy choir
+  singing.sing(chord)
+}
+
 pub fn after_singing(take choir: Choir, chord: Chord) -> Choir {
   _ = choir.sing(chord)
   choir

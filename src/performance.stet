@@ -1,6 +1,6 @@
 // The choir sings a score from start to end, while the player cues breaths.
-import ./choir { Choir, after_singing, cues_seat, sings_tick }
-import ./chord { Seat }
+import ./choir { Choir, after_cue, after_singing, cues_seat, sample_of, sings_tick }
+import ./chord { Chord, Seat }
 import ./recording { Recording }
 import ./score { Score }
 
@@ -17,6 +17,33 @@ pub type Performance {
   // The recording is of this score, with no tick skipped or repeated.
   claim @recording.samples.size <= @score.chords.size
   claim every tick, sample in @recording.samples { sample.chord == @score.chords[tick] }
+
+  // The cues are in order, and each started a breath.
+  claim every at, cue in @cues {
+    cue.tick <= @recording.samples.size
+      and (every before in 0..at { @cues[before].tick <= cue.tick })
+      and unbroken(@score.chords, @cues[..at], cue.tick).singers[cue.seat].is_singing()
+  }
+
+  // However it came about, it's what one unbroken performance with those cues would give.
+  claim @choir == unbroken(@score.chords, @cues, @recording.samples.size)
+  claim every tick, sample in @recording.samples {
+    sample == sample_of(unbroken(@score.chords, @cues, tick), @score.chords[tick])
+  }
+
+// The choir that's about to sing this tick, having begun rested and sung straight through with
+// these cues.
+spec fn unbroken(chords: [Chord], cues: [Cue], tick: Int) -> Choir {
+  decreases cues.size + max(tick, 0)
+
+  if cues.last() is some(cue) and cue.tick >= tick {
+    choir = unbroken(chords, cues[..cues.size - 1], tick)
+    return if cue.tick == tick { after_cue(choir, cue.seat) } else { choir }
+  }
+
+  if not 0 < tick <= chords.size { return Choir.new() }
+  after_singing(unbroken(chords, cues, tick - 1), chords[tick - 1])
+}
 
 pub spec fn Performance.is_fresh(self) -> Bool {
   @now() == 0
@@ -78,24 +105,58 @@ pub fn Performance.advance(edit self) {
   @recording.add(@choir.sing(@score.chords[@now()]))
 }
 
+// It's a rehearsal, with just the ticks and the cues that `later` had before this tick.
+pub spec fn Performance.is_earlier_in(self, later: Performance) -> Bool {
+  @score == later.score
+    and @is_rehearsal
+    and @now() <= later.now()
+    and @recording.samples == later.recording.samples[..@now()]
+    and @cues.size <= later.cues.size
+    and @cues == later.cues[..@cues.size]
+    and every at, cue in later.cues { (cue.tick < @now()) == (at < @cues.size) }
+}
+
 // The performance as it was at this tick, before that tick's own cues. A rested choir sings it
 // again by the real rules, so nothing has to be undone. Whatever is sung on from it is a rehearsal.
 pub fn Performance.back_to(self, tick: Size) -> Performance {
   require tick <= @now()
+  claim result.is_earlier_in(self) and result.now() == tick
 
   var earlier = Performance.new(@score)
   earlier.is_rehearsal = true
-  for cue in @cues {
+  for at, cue in @cues {
+    invariant earlier.score == @score and earlier.is_rehearsal and earlier.cues == @cues[..at]
+    invariant earlier.now() == if at == 0 { 0 } else { @cues[at - 1].tick }
+    invariant at == 0 or @cues[at - 1].tick < tick
+
     if cue.tick >= tick { break }
     earlier.advance_to(cue.tick)
     earlier.cue(cue.seat)
   }
 
   earlier.advance_to(tick)
+  prove every sung in 0..tick {
+    unbroken(@score.chords, @cues, sung) == unbroken(@score.chords, earlier.cues, sung)
+  } by {
+    later_cues_change_nothing(@score.chords, @cues, earlier.cues.size, sung)
+  }
+
   earlier
 }
 
+proof fn later_cues_change_nothing(chords: [Chord], cues: [Cue], kept: Int, tick: Int) {
+  require 0 <= kept <= cues.size and every at in kept..cues.size { cues[at].tick > tick }
+  claim unbroken(chords, cues, tick) == unbroken(chords, cues[..kept], tick)
+
+  if kept < cues.size {
+    later_cues_change_nothing(chords, cues[..cues.size - 1], kept, tick)
+  }
+}
+
 fn Performance.advance_to(edit self, tick: Size) {
+  claim @now() == max((old self).now(), tick)
+  claim (@score, @cues, @is_rehearsal) == (old @score, old @cues, old @is_rehearsal)
+
   while @now() < tick { @advance() }
 }
 
