@@ -52,8 +52,7 @@ pub type App {
     :menu | :asking_to_quit => true
     :singing => not @performance.is_over()
     :waiting | :asking_to_leave => not @shown().is_over()
-    :review(selected) =>
-      @performance.is_over() and selected < max(@performance.recording.incidents.size, 1)
+    :review(selected) => can_review(@performance, selected)
   }
 
   // What's sung is the chosen piece, at one tempo, so a result can't be put down to another.
@@ -63,31 +62,68 @@ pub type App {
   }
 
   // Nothing else that the player does can touch the choir, the recording or the best results.
-  claim every method except [take_stage, resume, cue, tick, escape, answer_yes, leave_stage] {
-    @performance == old @performance
+  claim every pub method except [take_stage, resume, cue, tick] {
+    @performance == old @performance or (old @came_from is not none and has_left(old self, self))
   }
+
   claim every method except [tick] { identical(@best, old @best) }
 
   // A piece that's under way ends only by being sung to its end, or by a yes.
-  claim every method except [tick, answer_yes] {
-    if (old self).is_under_way() { @is_under_way() }
-  }
+  claim every pub method except [tick, answer_yes] { @is_under_way() == (old self).is_under_way() }
+  claim @has_sung == @is_under_way()
+  claim if @is_on_stage() and @came_from is none and @performance.now() > 0 { @is_under_way() }
 
   // Only an answer does anything while a question shows, and no question is asked needlessly.
-  claim every method except [answer_yes, answer_no] {
+  claim every pub method except [answer_yes, answer_no] {
     if old @phase is :asking_to_leave | :asking_to_quit { identical(self, old self) }
   }
 
   claim if @phase == :asking_to_leave { @is_under_way() }
   claim if @phase == :asking_to_quit { not @best.is_empty() }
 
-// Where leaving the stage leads.
-spec fn App.way_out(self) -> Phase {
-  if @came_from is some(review) { :review(review.selected) } else { :menu }
+  // What they look back at is this very performance, as it was.
+  claim if @earlier is some(earlier) {
+    @phase is :waiting | :asking_to_leave
+      and earlier.is_earlier_in(@performance)
+      and earlier.now() < @performance.now()
+  }
+
+  // The review that they came from waits for them, unchanged, and they can only rehearse meanwhile.
+  claim if @came_from is some(review) {
+    @is_on_stage()
+      and (@performance == review.performance or @performance.is_rehearsal)
+      and review.performance.score == @piece.score()
+      and can_review(review.performance, review.selected)
+  }
+
+  claim every pub method {
+    if (old self).is_on_stage() and @is_on_stage() { @came_from == old @came_from }
+  }
+
+  // While a piece could still set a best result, no tick or cue of it is ever taken back.
+  claim every pub method {
+    if (old self).is_on_stage() and @is_on_stage() and not @performance.is_rehearsal {
+      not (old @performance).is_rehearsal
+        and @performance.recording.samples.starts_with((old @performance).recording.samples)
+        and @performance.cues.starts_with((old @performance).cues)
+    }
+  }
+
+spec fn can_review(performance: Performance, selected: Size) -> Bool {
+  performance.is_over() and selected < max(performance.recording.incidents.size, 1)
 }
 
-spec fn App.is_under_way(self) -> Bool {
-  @phase is :waiting | :singing | :asking_to_leave and @has_sung
+spec fn App.is_on_stage(self) -> Bool { @phase is :waiting | :singing | :asking_to_leave }
+
+spec fn App.is_under_way(self) -> Bool { @is_on_stage() and @has_sung }
+
+// They're back in the review that they came from, or else in the menu.
+spec fn has_left(before: App, after: App) -> Bool {
+  if before.came_from is some(review) {
+    after.phase == :review(review.selected) and after.performance == review.performance
+  } else {
+    after.phase == :menu
+  }
 }
 
 pub fn App.new() -> App {
@@ -102,7 +138,14 @@ pub fn App.shown(self) -> read Performance {
 }
 
 // The cues that hadn't yet been given at the tick that's shown.
-pub fn App.cues_to_come(self) -> [Cue] { @performance.cues[@shown().cues.size..] }
+pub fn App.cues_to_come(self) -> [Cue] {
+  claim every cue: Cue {
+    result.has(cue)
+      == (@earlier is some(earlier) and cue.tick >= earlier.now() and @performance.cues.has(cue))
+  }
+
+  @performance.cues[@shown().cues.size..]
+}
 
 pub fn App.select_piece(edit self, step: Int) {
   if @phase != :menu { return }
@@ -120,12 +163,14 @@ pub fn App.escape(edit self) -> Outcome {
   claim (result == :quit) == (old @phase == :menu and (old @best).is_empty())
   claim match old @phase {
     :singing => @phase == :waiting
-    :waiting => @phase
-      == if (old self).is_under_way() { :asking_to_leave } else { (old self).way_out() }
+    :waiting if (old self).is_under_way() => @phase == :asking_to_leave
+    :waiting => has_left(old self, self)
     :review(_) => @phase == :menu
     :menu => result == :quit or @phase == :asking_to_quit
     :asking_to_leave | :asking_to_quit => @phase == old @phase
   }
+
+  claim if @is_on_stage() { @earlier == old @earlier }
 
   match @phase {
     :singing => @phase = :waiting
@@ -142,7 +187,7 @@ pub fn App.escape(edit self) -> Outcome {
 
 pub fn App.answer_yes(edit self) -> Outcome {
   claim (result == :quit) == (old @phase == :asking_to_quit)
-  claim @phase == if old @phase == :asking_to_leave { (old self).way_out() } else { old @phase }
+  claim if old @phase == :asking_to_leave { has_left(old self, self) } else { @phase == old @phase }
 
   if @phase == :asking_to_leave { @leave_stage() }
   if @phase == :asking_to_quit { :quit } else { :carry_on }
@@ -155,11 +200,15 @@ pub fn App.answer_no(edit self) {
     else => @phase == old @phase
   }
 
+  claim @earlier == old @earlier
+
   if @phase == :asking_to_leave { @phase = :waiting }
   if @phase == :asking_to_quit { @phase = :menu }
 }
 
 fn App.leave_stage(edit self) {
+  require @phase is :waiting | :asking_to_leave
+
   @earlier = none
   @has_sung = false
   if @came_from.take() is some(review) {
@@ -173,7 +222,7 @@ fn App.leave_stage(edit self) {
 // Readies a rested choir at the start of the piece.
 pub fn App.take_stage(edit self) {
   require @phase is :menu | :review(_)
-  claim @phase == :waiting and @performance.is_fresh()
+  claim @phase == :waiting and @performance.is_fresh() and @earlier is none and @came_from is none
 
   @performance = Performance.new(@piece.score())
   @phase = :waiting
@@ -181,6 +230,15 @@ pub fn App.take_stage(edit self) {
 
 // Opens the stage from the review, a few beats before the selected incident.
 pub fn App.revisit_incident(edit self) {
+  claim if old @phase is :review(index) {
+    beat = (@performance.recording.incidents.get(index)?.start else 0) / 10 + 1
+    @phase == :waiting
+      and @shown().now() == (if beat > 4 { 10 * (beat - 5) } else { 0 })
+      and @came_from == Review { performance: old @performance, selected: index }
+  } else {
+    identical(self, old self)
+  }
+
   :review(selected) = @phase else return
   start = @performance.recording.incidents.get(selected)?.start else 0
   @earlier = @performance.back_to(max(start / ticks_per_beat - lead_in_beats, 0) * ticks_per_beat)
@@ -189,6 +247,21 @@ pub fn App.revisit_incident(edit self) {
 }
 
 pub fn App.look(edit self, move: Move) {
+  // Looking changes nothing but which tick is shown.
+  claim identical(self, App { ..old self, earlier: @earlier })
+  claim if @phase != :waiting { @earlier == old @earlier }
+
+  claim if @phase == :waiting {
+    from = (old self).shown().now()
+    last = if @performance.is_over() { @performance.now() - 1 } else { @performance.now() }
+    @shown().now() == match move {
+      :beat_back => max(from - 1, 0) / 10 * 10
+      :tick_back => max(from - 1, 0)
+      :tick_on => min(from + 1, last)
+      :beat_on => min(from / 10 * 10 + 10, last)
+    }
+  }
+
   if @phase != :waiting { return }
 
   // The stage needs a tick to sing, so it can't show the very end of a finished piece.
@@ -208,6 +281,12 @@ fn destination(move: Move, from: Size) -> Int {
 
 // Sings on from the tick that's shown, and drops all that came after it.
 pub fn App.resume(edit self) {
+  claim if old @phase == :waiting {
+    @phase == :singing and @performance == (old self).shown()
+  } else {
+    identical(self, old self)
+  }
+
   if @phase != :waiting { return }
   if @earlier.take() is some(earlier) { @performance = earlier }
   @phase = :singing
@@ -231,6 +310,7 @@ pub fn App.tick(edit self) {
   claim if old @phase == :singing {
     is_one_tick_on(old @performance, @performance)
       and @phase == if @performance.is_over() { :review(0) } else { :singing }
+      and @is_under_way() == not @performance.is_over()
   } else {
     identical(self, old self)
   }
