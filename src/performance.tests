@@ -20,6 +20,27 @@ test "the cleaner performance wins, and then the one with fewer breaths" {
   expect not Rating { percent_clean: 98, breaths: 0 }.beats(rating) and not rating.beats(rating)
 }
 
+// These figures are from the program as it was before singers could be brought in.
+test "with breaths alone, each piece is sung and scored as it always was" {
+  (piece, summary, faults, total_volume) = each(
+    (Piece.first_breath, "100% clean in 28 breaths", 0, 23602),
+    (Piece.tides, "42% clean in 29 breaths", 46, 46491),
+    (Piece.parting_ways, "55% clean in 38 breaths", 33, 48370),
+    (Piece.thin_air, "58% clean in 37 breaths", 30, 48545),
+    (Piece.endless_chord, "40% clean in 57 breaths", 75, 76368),
+  )
+  order: [Seat; 12] = [0, 3, 6, 9, 1, 4, 7, 10, 2, 5, 8, 11]
+  var performance = Performance.new(piece.score())
+  for tick in 0..performance.score.length() {
+    if tick % 13 == 0 { performance.cue(order[tick / 13 % 12]) }
+    performance.advance()
+  }
+
+  expect performance.rating().summary() == summary
+  expect performance.recording.incidents.size == faults
+  expect performance.recording.samples.sum(sample => sample.volume()) == total_volume
+}
+
 type Pace = Int where 1 <= it <= 20
 
 // The cues go round and round, so some singers breathe often and the rest run out.

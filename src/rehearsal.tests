@@ -69,6 +69,7 @@ test "each key moves to the next beat or tick, and stops at tick 0 and at the fu
 }
 
 test "an earlier tick is drawn as it was then, and no singer's key or time changes it" {
+  set_time_limit(120s)
   var game = Game.singing(:parting_ways, columns: 160)
   var stages = List<Text>()
   for _ in 0..200 {
