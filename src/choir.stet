@@ -1,6 +1,6 @@
 // Twelve singers, and how they cover for each other.
 import ./chord { Chord, Pitch, Seat, seats, singer_count }
-import ./singer { Capacity, Effort, Singer, Voice, passes_tick, takes_cue }
+import ./singer { Capacity, Effort, Singer, Voice, is_brought_in, passes_tick, takes_cue }
 
 pub data Member { name: Str, capacity: Capacity }
 
@@ -59,6 +59,17 @@ pub fn Choir.cue(edit self, seat: Seat) {
   claim cues_seat(old self, seat, self)
 
   @singers[seat].cue()
+}
+
+pub spec fn brings_all_in(before: Choir, after: Choir) -> Bool {
+  every seat in 0..singer_count { is_brought_in(before.singers[seat], after.singers[seat]) }
+}
+
+// Cuts short every breath that's under way.
+pub fn Choir.bring_in(edit self) {
+  claim brings_all_in(old self, self)
+
+  for seat in 0..singer_count { @singers[seat].bring_in() }
 }
 
 // How many of these singers are on the note, and neither breathing nor gasping.

@@ -65,7 +65,15 @@ test "there's silence if everyone breathes together" {
   expect choir.settle(Chord { notes: four_parts, level: 8 }).volume() == 0
 }
 
-type Step = cue(Seat) | sing
+test "bringing the singers in closes every gap at once" {
+  chord = Chord { notes: divided, level: 8 }
+  var choir = after_cueing([0, 1, 11])
+  _ = choir.settle(chord)
+  choir.bring_in()
+  expect choir.sing(chord).efforts() == [8; 12]
+}
+
+type Step = cue(Seat) | bring_in | sing
 
 test "breaths on other notes make no difference to a singer" (
   steps: List<Step>,
@@ -79,6 +87,10 @@ test "breaths on other notes make no difference to a singer" (
       :cue(seat) => {
         whole.cue(seat)
         if divided[seat] == divided[watched] { own_note_only.cue(seat) }
+      }
+      :bring_in => {
+        whole.bring_in()
+        own_note_only.bring_in()
       }
       :sing => expect whole.sing(chord).voices[watched] == own_note_only.sing(chord).voices[watched]
     }

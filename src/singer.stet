@@ -38,6 +38,8 @@ pub fn Singer.new(capacity: Capacity) -> Singer { Singer { capacity, air: capaci
 
 pub fn Singer.is_singing(self) -> Bool { @activity is :singing(_) }
 
+pub fn Singer.is_breathing(self) -> Bool { @activity is :breathing(_) }
+
 // How long it is until their breath or gasp is over.
 pub fn Singer.ticks_away(self) -> Size {
   match @activity {
@@ -55,6 +57,18 @@ pub spec fn takes_cue(before: Singer, after: Singer) -> Bool {
     and after.air == before.air
     and if before.activity is :singing(_) {
       after.activity is :breathing(12)
+    } else {
+      after == before
+    }
+}
+
+// Being brought in ends a breath, with no cover built up, but never a gasp. It neither gives air
+// nor takes any.
+pub spec fn is_brought_in(before: Singer, after: Singer) -> Bool {
+  after.capacity == before.capacity
+    and after.air == before.air
+    and if before.activity is :breathing(_) {
+      after.activity is :singing(0)
     } else {
       after == before
     }
@@ -98,6 +112,12 @@ pub fn Singer.cue(edit self) {
   claim takes_cue(old self, self)
 
   if @is_singing() { @activity = :breathing(breath_ticks) }
+}
+
+pub fn Singer.bring_in(edit self) {
+  claim is_brought_in(old self, self)
+
+  if @is_breathing() { @activity = :singing(0) }
 }
 
 // Passes one tick. `share` is this singer's part of the sound that's missing from their note.

@@ -26,6 +26,15 @@ test "a second cue doesn't make a breath longer" {
   expect singer.voices(2, 10) == [:breathed, :sang(10)]
 }
 
+test "a singer who is brought in sings at once, with the air that they have so far" {
+  ticks = each(0..12)
+  var singer = Singer { capacity: 1000, air: 400 }
+  singer.cue()
+  _ = singer.voices(ticks, 10)
+  singer.bring_in()
+  expect singer.air == 400 + 50 * ticks and singer.advance(10, 0) == :sang(10)
+}
+
 test "the last of the air is sung, and then the singer gasps" {
   var singer = Singer { capacity: 1000, air: 13 }
   expect singer.voices(3, 10) == [:sang(10), :sang(3), :gasped]
@@ -35,6 +44,7 @@ test "a gasp takes twice as long as a breath and half fills the lungs, whatever 
   var singer = Singer { capacity: 1000, air: 10 }
   _ = singer.advance(10, 0)
   for _ in 0..24 {
+    singer.bring_in()
     singer.cue()
     expect singer.advance(10, 0) == :gasped
   }
@@ -48,6 +58,13 @@ test "a cue with one unit left is in time" {
   expect singer.advance(10, 0) == :breathed
 }
 
+test "being brought in with one unit left doesn't put off the gasp" {
+  var singer = Singer { capacity: 1000, air: 1 }
+  singer.cue()
+  singer.bring_in()
+  expect singer.voices(2, 10) == [:sang(1), :gasped]
+}
+
 test "covering builds up to the share, to double the level or to the voice's limit" {
   expect efforts(5, level: 6, share: 3) == [7, 8, 9, 9, 9]
   expect efforts(6, level: 4, share: 8) == [5, 6, 7, 8, 8, 8]
@@ -58,4 +75,13 @@ test "covering stops as soon as the gap closes" {
   var singer = Singer.new(1000)
   _ = singer.voices(5, 8, share: 4)
   expect singer.advance(8, 0) == :sang(8)
+}
+
+test "cover starts from nothing for a singer who is brought in, and carries on for one who stayed" {
+  (is_cued, effort) = each((true, 9), (false, 12))
+  var singer = Singer.new(1000)
+  _ = singer.voices(5, 8, share: 4)
+  if is_cued { singer.cue() }
+  singer.bring_in()
+  expect singer.advance(8, 4) == :sang(effort)
 }
