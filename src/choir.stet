@@ -242,6 +242,11 @@ pub fn after_cue(take choir: Choir, seat: Seat) -> Choir {
   choir
 }
 
+pub fn after_bringing_in(take choir: Choir) -> Choir {
+  choir.bring_in()
+  choir
+}
+
 pub fn sample_of(choir: Choir, chord: Chord) -> Sample {
   var singing = copy choir
   singing.sing(chord)

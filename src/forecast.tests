@@ -1,6 +1,7 @@
 import ./chord { Pitch, Seat }
 import ./game { Game }
 import ./model { Model }
+import ./performance { Signal }
 import ./repertoire { Piece }
 import ./score { Passage, Score }
 
@@ -22,16 +23,21 @@ type Pace = Int where 1 <= it <= 20
 
 test "after any cues, the plain model gasps just where it was forecast" (
   piece: Piece,
-  cues: List<Seat>,
+  cues: List<Signal>,
   pace: Pace,
   rest: u8,
 ) {
   var performance = Performance.new(piece.score()), model = Model.new()
   chords = performance.score.chords
   for tick in 0..min(cues.size * pace + rest, chords.size) {
-    if tick % pace == 0 and cues.get(tick / pace) is some(seat) {
-      performance.cue(seat)
-      model.cue(seat)
+    if tick % pace == 0 and cues.get(tick / pace) is some(signal) {
+      if signal is :breathe(seat) {
+        performance.cue(seat)
+        model.cue(seat)
+      } else {
+        performance.bring_in()
+        model.bring_in()
+      }
     }
 
     performance.advance()

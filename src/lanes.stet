@@ -43,7 +43,9 @@ pub fn draw(edit frame: Frame, top: Int, performance: Performance, cues_to_come:
   draw_notes(edit frame, note_column, top, ahead[0], solo_label: "")
 
   for cue in cues_to_come {
-    frame.put(column_of(cue.tick, now), top + roster.row_of(cue.seat), "v", cue_style)
+    if cue.signal is :breathe(seat) {
+      frame.put(column_of(cue.tick, now), top + roster.row_of(seat), "v", cue_style)
+    }
   }
 
   // These come last. A label scrolls along with a ×, and so would hide it until it was too late.

@@ -15,6 +15,12 @@ pub fn Model.cue(edit self, seat: Seat) {
   @breaths += 1
 }
 
+pub fn Model.bring_in(edit self) {
+  for edit lungs in @singers {
+    if lungs.ticks_away > 0 and not lungs.is_gasping { lungs = Lungs { air: lungs.air } }
+  }
+}
+
 pub fn Model.sing(edit self, chord: Chord) -> List<Voice> {
   shares = @deal_out_gaps(chord)
   var voices = List<Voice>()

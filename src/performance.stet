@@ -1,11 +1,16 @@
 // The choir sings a score from start to end, while the player cues breaths.
-import ./choir { Choir, after_cue, after_singing, cues_seat, sample_of, sings_tick }
+import ./choir {
+  Choir, after_bringing_in, after_cue, after_singing, brings_all_in, cues_seat, sample_of,
+  sings_tick,
+}
 import ./chord { Chord, Seat }
 import ./recording { Recording }
 import ./score { Score }
 
-// A cue that started a breath, and the tick that was about to be sung.
-pub data Cue { tick: Size, seat: Seat }
+pub type Signal = breathe(Seat) | bring_in
+
+// A cue that started a breath or cut one short, and the tick that was about to be sung.
+pub data Cue { tick: Size, signal: Signal }
 
 pub type Performance {
   pub readonly score: Score,
@@ -18,11 +23,11 @@ pub type Performance {
   claim @recording.samples.size <= @score.chords.size
   claim every tick, sample in @recording.samples { sample.chord == @score.chords[tick] }
 
-  // The cues are in order, and each started a breath.
+  // The cues are in order, and each started a breath or cut one short.
   claim every at, cue in @cues {
     cue.tick <= @recording.samples.size
       and (every before in 0..at { @cues[before].tick <= cue.tick })
-      and unbroken(@score.chords, @cues[..at], cue.tick).singers[cue.seat].is_singing()
+      and heeds(unbroken(@score.chords, @cues[..at], cue.tick), cue.signal)
   }
 
   // However it came about, it's what one unbroken performance with those cues would give.
@@ -31,6 +36,13 @@ pub type Performance {
     sample == sample_of(unbroken(@score.chords, @cues, tick), @score.chords[tick])
   }
 
+spec fn heeds(choir: Choir, signal: Signal) -> Bool {
+  match signal {
+    :breathe(seat) => choir.singers[seat].activity is :singing(_)
+    :bring_in => any singer in choir.singers { singer.activity is :breathing(_) }
+  }
+}
+
 // The choir that's about to sing this tick, having begun rested and sung straight through with
 // these cues.
 spec fn unbroken(chords: [Chord], cues: [Cue], tick: Int) -> Choir {
@@ -38,7 +50,11 @@ spec fn unbroken(chords: [Chord], cues: [Cue], tick: Int) -> Choir {
 
   if cues.last() is some(cue) and cue.tick >= tick {
     choir = unbroken(chords, cues[..cues.size - 1], tick)
-    return if cue.tick == tick { after_cue(choir, cue.seat) } else { choir }
+    if cue.tick > tick { return choir }
+    return match cue.signal {
+      :breathe(seat) => after_cue(choir, seat)
+      :bring_in => after_bringing_in(choir)
+    }
   }
 
   if not 0 < tick <= chords.size { return Choir.new() }
@@ -61,7 +77,7 @@ pub fn Performance.new(take score: Score) -> Performance {
 // The tick that will be sung next.
 pub fn Performance.now(self) -> Size { @recording.samples.size }
 
-pub fn Performance.breaths(self) -> Size { @cues.size }
+pub fn Performance.breaths(self) -> Size { @cues.count(cue => cue.signal is :breathe(_)) }
 
 pub fn Performance.is_over(self) -> Bool {
   claim result == (@recording.samples.size == @score.chords.size)
@@ -72,7 +88,7 @@ pub fn Performance.is_over(self) -> Bool {
 // A cue takes no time, and is kept just if it starts a breath.
 pub spec fn is_cued(before: Performance, seat: Seat, after: Performance) -> Bool {
   starts_breath = before.choir.singers[seat].activity is :singing(_)
-  cue = Cue { tick: before.now(), seat }
+  cue = Cue { tick: before.now(), signal: :breathe(seat) }
   cues_seat(before.choir, seat, after.choir)
     and after.cues == (if starts_breath { before.cues + [cue] } else { before.cues })
     and after.recording == before.recording
@@ -83,8 +99,27 @@ pub spec fn is_cued(before: Performance, seat: Seat, after: Performance) -> Bool
 pub fn Performance.cue(edit self, seat: Seat) {
   claim is_cued(old self, seat, self)
 
-  if @choir.singers[seat].is_singing() { @cues.push(Cue { tick: @now(), seat }) }
+  if @choir.singers[seat].is_singing() { @cues.push(Cue { tick: @now(), signal: :breathe(seat) }) }
   @choir.cue(seat)
+}
+
+// Bringing the singers in takes no time, and is kept just if it cuts a breath short.
+pub spec fn has_brought_in(before: Performance, after: Performance) -> Bool {
+  cue = Cue { tick: before.now(), signal: :bring_in }
+  brings_all_in(before.choir, after.choir)
+    and after.cues
+      == (if heeds(before.choir, :bring_in) { before.cues + [cue] } else { before.cues })
+    and after.recording == before.recording
+    and after.is_rehearsal == before.is_rehearsal
+    and after.score == before.score
+}
+
+pub fn Performance.bring_in(edit self) {
+  claim has_brought_in(old self, self)
+
+  if not @choir.singers.any(singer => singer.is_breathing()) { return }
+  @cues.push(Cue { tick: @now(), signal: :bring_in })
+  @choir.bring_in()
 }
 
 // The choir has sung one tick by the rules, and just that has been added to the recording.
@@ -131,7 +166,10 @@ pub fn Performance.back_to(self, tick: Size) -> Performance {
 
     if cue.tick >= tick { break }
     earlier.advance_to(cue.tick)
-    earlier.cue(cue.seat)
+    match cue.signal {
+      :breathe(seat) => earlier.cue(seat)
+      :bring_in => earlier.bring_in()
+    }
   }
 
   earlier.advance_to(tick)
@@ -164,7 +202,8 @@ pub data Rating { percent_clean: Int, breaths: Size }
 
 pub fn Performance.rating(self) -> Rating {
   require @is_over()
-  claim result.breaths == @cues.size and result.percent_clean == @recording.percent_clean()
+  claim result.breaths == @cues.count(cue => cue.signal != :bring_in)
+  claim result.percent_clean == @recording.percent_clean()
 
   Rating { percent_clean: @recording.percent_clean(), breaths: @breaths() }
 }

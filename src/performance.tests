@@ -13,6 +13,16 @@ test "gasps and ignored cues don't count as breaths" {
   expect performance.rating().summary().ends_with("% clean in 1 breath")
 }
 
+test "bringing the singers in is kept just if it cuts a breath short, and counts as no breath" {
+  var performance = Performance.new(Piece.first_breath.score())
+  performance.bring_in()
+  performance.cue(0)
+  performance.bring_in()
+  performance.bring_in()
+  expect performance.cues.map(cue => cue.signal) == [:breathe(0), :bring_in]
+  expect performance.breaths() == 1
+}
+
 test "the cleaner performance wins, and then the one with fewer breaths" {
   rating = Rating { percent_clean: 99, breaths: 30 }
   expect Rating { percent_clean: 100, breaths: 90 }.beats(rating)
@@ -43,19 +53,28 @@ test "with breaths alone, each piece is sung and scored as it always was" {
 
 type Pace = Int where 1 <= it <= 20
 
+fn Performance.give(edit self, signal: Signal) {
+  match signal {
+    :breathe(seat) => @cue(seat)
+    :bring_in => @bring_in()
+  }
+}
+
 // The cues go round and round, so some singers breathe often and the rest run out.
 test "a whole performance agrees with a plain model" (
   piece: Piece,
-  cues: List<List<Seat>>,
+  cues: List<List<Signal>>,
   pace: Pace,
+  brings_in: Bool,
 ) {
   score = piece.score()
   var performance = Performance.new(score), model = Model.new()
   for tick, chord in score.chords {
     if tick % pace == 0 and not cues.is_empty() {
-      for seat in cues[tick / pace % cues.size] {
-        performance.cue(seat)
-        model.cue(seat)
+      for signal in cues[tick / pace % cues.size] {
+        if signal == :bring_in and not brings_in { continue }
+        performance.give(signal)
+        if signal is :breathe(seat) { model.cue(seat) } else { model.bring_in() }
       }
     }
 
@@ -69,7 +88,7 @@ test "a whole performance agrees with a plain model" (
 
 test "going back gives the performance as it was, before that tick's own cues" (
   piece: Piece,
-  cues: List<List<Seat>>,
+  cues: List<List<Signal>>,
   pace: Pace,
   stop: u16,
 ) {
@@ -79,7 +98,7 @@ test "going back gives the performance as it was, before that tick's own cues" (
   for tick in 0..performance.score.length() {
     if tick == back { then = performance }
     if tick % pace == 0 and not cues.is_empty() {
-      for seat in cues[tick / pace % cues.size] { performance.cue(seat) }
+      for signal in cues[tick / pace % cues.size] { performance.give(signal) }
     }
 
     performance.advance()
@@ -96,6 +115,6 @@ test "going back keeps a cue just if it came before that tick, and started a bre
   }
 
   (tick, kept) = each((0, 0), (1, 1), (2, 1), (3, 2))
-  cues = [Cue { tick: 0, seat: 0 }, Cue { tick: 2, seat: 1 }]
+  cues = [Cue { tick: 0, signal: :breathe(0) }, Cue { tick: 2, signal: :breathe(1) }]
   expect performance.back_to(tick).cues == cues[..kept]
 }
