@@ -1,6 +1,6 @@
 // Where the player is in the game, and what they can do there.
 import ./chord { Seat }
-import ./performance { Cue, Performance, Rating, is_cued, is_one_tick_on }
+import ./performance { Cue, Performance, Rating, has_brought_in, is_cued, is_one_tick_on }
 import ./repertoire { Piece }
 import ./score { ticks_per_beat }
 
@@ -62,7 +62,7 @@ pub type App {
   }
 
   // Nothing else that the player does can touch the choir, the recording or the best results.
-  claim every pub method except [take_stage, resume, cue, tick] {
+  claim every pub method except [take_stage, resume, cue, bring_in, tick] {
     @performance == old @performance or (old @came_from is not none and has_left(old self, self))
   }
 
@@ -304,6 +304,16 @@ pub fn App.cue(edit self, seat: Seat) {
   }
 
   if @phase == :singing { @performance.cue(seat) }
+}
+
+pub fn App.bring_in(edit self) {
+  claim if old @phase == :singing {
+    has_brought_in(old @performance, @performance)
+  } else {
+    identical(self, old self)
+  }
+
+  if @phase == :singing { @performance.bring_in() }
 }
 
 pub fn App.tick(edit self) {

@@ -42,6 +42,16 @@ pub fn Game.row_with(edit self, text: Str) -> Text {
 
 pub fn Game.help(edit self) -> Text { @screen().lines()[23].trim() }
 
+pub fn Game.tick_shown(self) -> Size { @app.shown().now() }
+
+pub fn Game.air(self, seat: Seat) -> Int { @app.shown().choir.singers[seat].air }
+
+// The column of this glyph on a singer's line, as the first tick that it stands for.
+pub fn Game.tick_of(edit self, glyph: Char, name: Str) -> Int? {
+  column = try @row_with(name).char_list()[36..].find(glyph)
+  2 * (@tick_shown() / 2 + column)
+}
+
 pub fn Game.press(edit self, keys: Str) {
   @session.send_keys(keys, uses_alt: false)
   _ = @screen()

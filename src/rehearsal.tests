@@ -19,8 +19,6 @@ fn by_hint(performance: Performance) -> Seat? {
   if now % 10 == 0 { hint_order[now / 10 % 12] } else { none }
 }
 
-fn Game.tick_shown(self) -> Size { @app.shown().now() }
-
 // The screen without its message and key help.
 fn Game.stage(edit self) -> Text { @screen().lines()[..22].join("\n") }
 
@@ -90,7 +88,7 @@ test "the key help offers to look back once there's a tick to look at" {
   expect game.help() == "Space sing   Esc menu"
   game.press(" ")
   game.wait(1)
-  expect game.help() == "123 qwe asd zxc cue a breath   Space pause"
+  expect game.help() == "123 qwe asd zxc cue a breath   b bring in   Space pause"
   game.press(" ")
   expect game.help() == "Space sing   ←→ look by beats   , . by ticks   Esc menu"
   game.press(",")
@@ -199,14 +197,6 @@ fn after_one_cue() -> Game {
   expect game.screen().contains("30% clean in 1 breath ")
   expect game.screen().contains("Fault 1 of 83")
   game
-}
-
-fn Game.air(self, seat: Seat) -> Int { @app.shown().choir.singers[seat].air }
-
-// The column of this glyph on a singer's line, as the first tick that it stands for.
-fn Game.tick_of(edit self, glyph: Char, name: Str) -> Int? {
-  column = try @row_with(name).char_list()[36..].find(glyph)
-  2 * (@tick_shown() / 2 + column)
 }
 
 fn Game.tallies(edit self) -> Text {

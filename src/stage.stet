@@ -41,7 +41,11 @@ pub fn draw(edit frame: Frame, app: App) {
     draw_pause(edit frame, message_row, app)
   } else {
     draw_alert(edit frame, message_row, performance.recording)
-    paint.key_help(edit frame, [("123 qwe asd zxc", "cue a breath"), ("Space", "pause")])
+    paint.key_help(edit frame, [
+      ("123 qwe asd zxc", "cue a breath"),
+      ("b", "bring in"),
+      ("Space", "pause"),
+    ])
   }
 }
 

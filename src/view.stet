@@ -61,6 +61,7 @@ fn singing_keys(edit app: App) {
     if is_typed(roster.keys[seat]) { app.cue(seat) }
   }
 
+  if is_typed('b') { app.bring_in() }
   if ui.is_pressed(:char(' ')) { app.pause() }
   if ui.every("tick", app.tempo.tick) { app.tick() }
 }
