@@ -3,7 +3,7 @@ import ./app { Phase }
 import ./choir { members }
 import ./chord { Seat, seats }
 import ./forecast
-import ./game { Game, escape }
+import ./game { Game, escape, left, right }
 import ./recording { Incident }
 import ./repertoire { Piece }
 
@@ -155,4 +155,51 @@ test "b leaves a breath alone if the piece ended during it" {
   expect before.performance.choir.singers[dara].is_breathing()
   game.press("b")
   expect game.app == before
+}
+
+// Two breaths were cut short at tick 56, and the piece is paused at tick 70.
+fn paused_after_b() -> Game {
+  played(:first_breath, [(50, "1"), (53, "q"), (56, "B"), (70, " ")])
+}
+
+test "looking back shows a b as one of its tick's cues, with no mark" {
+  var game = paused_after_b()
+  (paused, app) = (game.screen(), game.app)
+  expect game.air(ada) == 942
+
+  game.press("{left},,,")
+  expect game.tick_shown() == 57 and game.status(ada) == "" and game.air(ada) == 994
+  game.press(",")
+  expect game.status(ada) == "breath" and game.air(ada) == 998
+
+  game.press(left)
+  expect game.tick_of('v', "Ada") == 50 and game.tick_of('v', "Dara") == 53 / 2 * 2
+  expect game.app.cues_to_come().map(cue => cue.tick) == [50, 53, 56]
+  lines = seats.flat_map(seat => copy game.row_with(members[seat].name).char_list()[36..])
+  expect lines.count(glyph => glyph == 'v') == 2
+
+  game.press(right.repeat(2))
+  expect game.screen() == paused and game.app == app
+}
+
+test "singing on from the tick of a b drops it" {
+  var game = paused_after_b()
+  game.press("{left},,,, ")
+  game.sing_to(62)
+  expect game.status(ada) != "breath" and game.air(ada) == 1100 and game.status(dara) == "breath"
+}
+
+test "singing on from the tick after a b keeps it" {
+  var game = paused_after_b()
+  game.press("{left},,, ")
+  game.sing_to(62)
+  expect (game.status(ada), game.status(dara)) == ("", "")
+  expect (game.air(ada), game.air(dara)) == (974, 1015) and game.app.performance.breaths() == 2
+}
+
+test "a b just before a pause is kept by looking back and coming forward again" {
+  var game = played(:first_breath, [(50, "1"), (56, "b ,")])
+  expect game.status(ada) == "breath"
+  game.press(". ")
+  expect game.status(ada) == "" and not game.app.performance.is_rehearsal
 }

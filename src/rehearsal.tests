@@ -1,11 +1,11 @@
 // These tests look back and rehearse, through the game's keys and its screen.
 import extra/term_ui as ui
-import ./app { Move }
+import ./app { App, Move }
 import ./chord { Seat }
 import ./fault { Kind }
 import ./forecast
 import ./game { Game, down, escape, left, right }
-import ./performance { Performance }
+import ./performance { Performance, Signal }
 import ./repertoire { Piece }
 
 const hint_order: [Seat; 12] = [0, 3, 6, 9, 1, 4, 7, 10, 2, 5, 8, 11]
@@ -338,15 +338,22 @@ test "r works only in a review that shows, and the keys for ticks only in a paus
   expect game.app == before
 }
 
-// Every key that a player has typed for a singer, whether or not it started a breath.
-data Typed { tick: Int, seat: Seat }
+// Every cue that a player has typed, whether or not it did anything.
+data Typed { tick: Int, signal: Signal }
+
+fn give(edit app: App, signal: Signal) {
+  match signal {
+    :breathe(seat) => app.cue(seat)
+    :bring_in => app.bring_in()
+  }
+}
 
 // Types these keys at their ticks, and pauses at `end` or reaches the review, without going back.
 fn unbroken(piece: Piece, typed: [Typed], end: Int) -> Game {
   var game = Game.singing(piece)
   for tick in 0..=end {
     for key in typed {
-      if key.tick == tick { game.app.cue(key.seat) }
+      if key.tick == tick { give(edit game.app, key.signal) }
     }
 
     if tick < end { game.app.tick() }
@@ -370,8 +377,9 @@ fn Game.expect_same_as(edit self, take other: Game) {
   expect shown.breaths() == straight.breaths()
 }
 
-// The player sings, pausing just after their last cue, and then looks about.
-data Retake { cues: List<(u8, Seat)>, beats_back: u8, moves: List<Move> }
+// The player sings, pausing just after their last cue, and then looks about. Each cue has the ticks
+// to wait before it.
+data Retake { cues: List<(u8, Signal)>, beats_back: u8, moves: List<Move> }
 
 table key_for(move: Move) -> Str {
   :beat_back => left
@@ -390,12 +398,13 @@ test "however often they go back, it's one unbroken performance with the kept cu
   var typed = List<Typed>(), now = 0, is_rehearsal = false, has_result = false
   for retake in retakes.first_items(5) {
     game.press(" ")
-    for (gap, seat) in retake.cues {
-      game.skip(gap % 64, _ => none)
-      now = min(now + gap % 64, length)
+    for (wait, signal) in retake.cues {
+      gap = wait % if signal == :bring_in { 16 } else { 64 }  // So a b often falls in a breath.
+      game.skip(gap, _ => none)
+      now = min(now + gap, length)
       if now == length { break }
-      game.app.cue(seat)
-      typed.push(Typed { tick: now, seat })
+      give(edit game.app, signal)
+      typed.push(Typed { tick: now, signal })
     }
 
     furthest = now
