@@ -313,6 +313,14 @@ pub fn App.bring_in(edit self) {
     identical(self, old self)
   }
 
+  // Nobody gains or loses air by it, or escapes a gasp, and the count of breaths stays as it was.
+  claim every seat, was in (old @performance).choir.singers {
+    singer = @performance.choir.singers[seat]
+    singer.air == was.air and (was.activity is not :gasping(_) or singer.activity == was.activity)
+  }
+
+  claim @performance.breaths() == (old @performance).breaths()
+
   if @phase == :singing { @performance.bring_in() }
 }
 
