@@ -240,6 +240,7 @@ test "Esc asks nothing on a stage that was never started" {
 }
 
 const leave_question = "Leave this piece?"
+const review_question = "Leave this review?"
 const quit_question = "Quit, and lose your best results?"
 
 // Sings Tides to this tick, and pauses with Esc.
@@ -295,6 +296,30 @@ test "Esc asks before it quits with a result for any piece and tempo, and n goes
   expect game.row_with("First Breath").contains("best:") and not game.session.has_quit()
   game.press(escape + each("y", "Y"))
   expect game.session.has_quit()
+}
+
+// Finishes First Breath with no cues, and selects its third fault.
+fn in_review() -> Game {
+  var game = Game.on_stage()
+  game.finish(_ => none)
+  game.press(down.repeat(2))
+  game
+}
+
+test "Esc asks before it leaves a review, and n goes back to the same fault" {
+  var game = in_review()
+  (review, app) = (game.screen(), game.app)
+  expect review.contains("Fault 3 of 24") and review.contains("58% clean in 0 breaths")
+
+  game.press(escape.repeat(each(1, 10)))
+  expect game.screen().lines()[22].trim() == review_question and game.help() == "y leave   n stay"
+  expect game.screen().lines()[..22] == review.lines()[..22]
+  game.press(each("n", "N"))
+  expect game.screen() == review and game.app == app
+
+  game.press(escape + each("y", "Y"))
+  expect game.app.phase == :menu and not game.session.has_quit()
+  expect game.row_with("First Breath").ends_with("best: 58% clean in 0 breaths")
 }
 
 test "while a question shows, no other key does anything, and no time passes" {
