@@ -73,6 +73,17 @@ pub type App {
   claim @has_sung == @is_under_way()
   claim if @is_on_stage() and @came_from is none and @performance.now() > 0 { @is_under_way() }
 
+  // A review is lost only to a fresh performance, to a yes, or to a rehearsal that's finished.
+  claim every pub method except [take_stage, answer_yes, tick] {
+    @reviewed() == (old self).reviewed()
+  }
+
+  claim every pub method {
+    if (old self).is_on_stage() and @phase is not :review(_) {
+      @reviewed() == (old self).reviewed()
+    }
+  }
+
   // Only an answer does anything while a question shows, and no question is asked needlessly.
   claim every pub method except [answer_yes, answer_no] {
     if old @phase is :asking_to_leave | :asking_to_quit { identical(self, old self) }
@@ -116,6 +127,11 @@ spec fn can_review(performance: Performance, selected: Size) -> Bool {
 spec fn App.is_on_stage(self) -> Bool { @phase is :waiting | :singing | :asking_to_leave }
 
 spec fn App.is_under_way(self) -> Bool { @is_on_stage() and @has_sung }
+
+// The performance whose review they're in, or can go back to.
+spec fn App.reviewed(self) -> Performance? {
+  if @phase is :review(_) { @performance } else { @came_from?.performance }
+}
 
 // They're back in the review that they came from, or else in the menu.
 spec fn has_left(before: App, after: App) -> Bool {
