@@ -12,7 +12,7 @@ Should `b` end a gasp? Its ticket has it bring in "everyone who is away", and el
 6. The review marks every hole, scramble and lurch, and nothing that didn't happen.
 7. Every piece can be sung without a fault, at a pace that a person can type.
 8. If no more cues come, each singer next gasps exactly where their × stands.
-9. However often Esc is pressed, that alone never loses a piece that's under way, or a best result.
+9. However often Esc is pressed, that alone never loses a review, a piece that's under way or a best result.
 10. However often the player goes back, what they see, sing on from and review is exactly what one unbroken performance with the kept cues would give.
 11. Looking back loses nothing and changes nothing until they sing on.
 12. A best result only ever comes from a piece that was sung from start to end with nothing retaken.
@@ -45,8 +45,9 @@ Should `b` end a gasp? Its ticket has it bring in "everyone who is away", and el
 - Singing on from an earlier tick at once drops the later ticks and faults, and the cues from that tick on. The piece is then a rehearsal, even from tick 0, and its stage says so at whichever tick it shows. Its review counts only the breaths that were kept or are new.
 - A piece is under way once a tick has been sung since the player came to the stage, even if they've since gone back and dropped it. Esc in a pause then asks "Leave this piece?", and a piece that's left sets no result.
 - Leaving a stage that was opened by `r` returns to that review, as it was. Once a rehearsal is finished, its review takes that one's place. Leaving any other stage, or a review, goes to the menu.
+- Esc in any review asks "Leave this review?". The question covers the last row of the list of faults, and nothing else but the key help.
 - Esc in the menu asks "Quit, and lose your best results?" if there's one for any piece at any tempo.
-- Only `y` and `n` answer a question, and the game's other keys do nothing while it shows. `n` leaves the pause or the menu just as it was. Ctrl-C and signals end the program at once, from anywhere.
+- Only `y` and `n` answer a question, and the game's other keys do nothing while it shows. `n` leaves the pause, the review or the menu just as it was. Ctrl-C and signals end the program at once, from anywhere.
 - Capital letters cue singers, bring them in, answer questions and open a rehearsal too. Alt with a key counts as Esc and then that key.
 - A window that's smaller than 80 by 24 pauses the piece, and none of the game's keys work in it, so its message names Ctrl-C. A question waits until the window is large enough again.
 - First Breath's hint gives an order of keys and a pace, and following it is flawless at every tempo.

@@ -11,6 +11,7 @@ pub type Phase =
   | singing
   | review(selected: Size)
   | asking_to_leave
+  | asking_to_leave_review(selected: Size)
   | asking_to_quit
 
 // How a key moves through the piece in a pause.
@@ -52,7 +53,7 @@ pub type App {
     :menu | :asking_to_quit => true
     :singing => not @performance.is_over()
     :waiting | :asking_to_leave => not @shown().is_over()
-    :review(selected) => can_review(@performance, selected)
+    :review(selected) | :asking_to_leave_review(selected) => can_review(@performance, selected)
   }
 
   // What's sung is the chosen piece, at one tempo, so a result can't be put down to another.
@@ -86,7 +87,9 @@ pub type App {
 
   // Only an answer does anything while a question shows, and no question is asked needlessly.
   claim every pub method except [answer_yes, answer_no] {
-    if old @phase is :asking_to_leave | :asking_to_quit { identical(self, old self) }
+    if old @phase is :asking_to_leave | :asking_to_leave_review(_) | :asking_to_quit {
+      identical(self, old self)
+    }
   }
 
   claim if @phase == :asking_to_leave { @is_under_way() }
@@ -130,7 +133,11 @@ spec fn App.is_under_way(self) -> Bool { @is_on_stage() and @has_sung }
 
 // The performance whose review they're in, or can go back to.
 spec fn App.reviewed(self) -> Performance? {
-  if @phase is :review(_) { @performance } else { @came_from?.performance }
+  if @phase is :review(_) | :asking_to_leave_review(_) {
+    @performance
+  } else {
+    @came_from?.performance
+  }
 }
 
 // They're back in the review that they came from, or else in the menu.
@@ -181,9 +188,9 @@ pub fn App.escape(edit self) -> Outcome {
     :singing => @phase == :waiting
     :waiting if (old self).is_under_way() => @phase == :asking_to_leave
     :waiting => has_left(old self, self)
-    :review(_) => @phase == :menu
+    :review(selected) => @phase == :asking_to_leave_review(selected)
     :menu => result == :quit or @phase == :asking_to_quit
-    :asking_to_leave | :asking_to_quit => @phase == old @phase
+    :asking_to_leave | :asking_to_leave_review(_) | :asking_to_quit => @phase == old @phase
   }
 
   claim if @is_on_stage() { @earlier == old @earlier }
@@ -192,10 +199,10 @@ pub fn App.escape(edit self) -> Outcome {
     :singing => @phase = :waiting
     :waiting if @has_sung => @phase = :asking_to_leave
     :waiting => @leave_stage()
-    :review(_) => @phase = :menu
+    :review(selected) => @phase = :asking_to_leave_review(selected)
     :menu if @best.is_empty() => return :quit
     :menu => @phase = :asking_to_quit
-    :asking_to_leave | :asking_to_quit => {}
+    :asking_to_leave | :asking_to_leave_review(_) | :asking_to_quit => {}
   }
 
   :carry_on
@@ -203,15 +210,21 @@ pub fn App.escape(edit self) -> Outcome {
 
 pub fn App.answer_yes(edit self) -> Outcome {
   claim (result == :quit) == (old @phase == :asking_to_quit)
-  claim if old @phase == :asking_to_leave { has_left(old self, self) } else { @phase == old @phase }
+  claim match old @phase {
+    :asking_to_leave => has_left(old self, self)
+    :asking_to_leave_review(_) => @phase == :menu
+    else => @phase == old @phase
+  }
 
   if @phase == :asking_to_leave { @leave_stage() }
+  if @phase is :asking_to_leave_review(_) { @phase = :menu }
   if @phase == :asking_to_quit { :quit } else { :carry_on }
 }
 
 pub fn App.answer_no(edit self) {
   claim match old @phase {
     :asking_to_leave => @phase == :waiting
+    :asking_to_leave_review(selected) => @phase == :review(selected)
     :asking_to_quit => @phase == :menu
     else => @phase == old @phase
   }
@@ -219,6 +232,7 @@ pub fn App.answer_no(edit self) {
   claim @earlier == old @earlier
 
   if @phase == :asking_to_leave { @phase = :waiting }
+  if @phase is :asking_to_leave_review(selected) { @phase = :review(selected) }
   if @phase == :asking_to_quit { @phase = :menu }
 }
 

@@ -138,7 +138,7 @@ test "a performance with b sets a best result, and b does nothing in the review 
     game.sing_to(10 * turn + 10)
   }
 
-  for (key, phase) in [("", Phase.review(0)), (escape, Phase.menu)] {
+  for (key, phase) in [("", Phase.review(0)), ("{escape}y", Phase.menu)] {
     game.press(key)
     (screen, app) = (game.screen(), game.app)
     game.press("b")

@@ -52,9 +52,14 @@ fn last_screen() -> Text {
 }
 
 // Sings First Breath to its end, and then holds Esc.
-fn reach_quit_question() {
+fn reach_review_question() {
   Stdin.after(1s, "\r ")
-  Stdin.after(40s, "\x1b".repeat(10))
+  Stdin.after(39s, "\x1b".repeat(10))
+}
+
+fn reach_quit_question() {
+  reach_review_question()
+  Stdin.after(40s, "y" + "\x1b".repeat(10))
 }
 
 test "y quits with status 0" {
@@ -70,6 +75,13 @@ test "Ctrl-C doesn't wait for an answer" {
   reach_quit_question()
   Stdin.after(41s, "\x03")
   expect main() == 130 and last_screen().contains("Quit, and lose your best results?")
+}
+
+test "Ctrl-C doesn't wait for an answer in the review" {
+  run_as_written()
+  reach_review_question()
+  Stdin.after(41s, "\x03")
+  expect main() == 130 and last_screen().contains("Leave this review?")
 }
 
 test "a signal doesn't wait for an answer" {

@@ -25,7 +25,7 @@ fn Game.stage(edit self) -> Text { @screen().lines()[..22].join("\n") }
 fn Game.says_rehearsal(edit self) -> Bool { @screen().contains("Rehearsal") }
 
 fn Game.expect_best(edit self, title: Str, best: Str) {
-  @press(escape)
+  @press("{escape}y")
   expect @row_with(title).ends_with("best: {best}")
 }
 
@@ -129,7 +129,7 @@ test "Esc asks at any tick, and a rehearsal sets no first result" {
   game.press(", ")
   game.finish(_ => none)
   expect game.says_rehearsal() and game.screen().contains("% clean")
-  game.press(escape)
+  game.press("{escape}y")
   expect not game.screen().contains("best")
   game.press(escape)
   expect game.session.has_quit()
@@ -329,7 +329,7 @@ test "a fresh performance from a review leads back to the menu" {
 
 test "r works only in a review that shows, and the keys for ticks only in a pause" {
   (keys, columns, pressed) =
-    each((escape, 80, "r,."), ("r", 80, "r"), ("", 80, ",."), ("", 79, "r"))
+    each(("{escape}y", 80, "r,."), ("r", 80, "r"), ("", 80, ",."), ("", 79, "r"))
   var game = after_one_cue()
   game.press(keys)
   before = game.app

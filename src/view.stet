@@ -27,7 +27,7 @@ pub fn show(edit app: App) {
       :waiting => waiting_keys(edit app)
       :singing => singing_keys(edit app)
       :review(_) => review_keys(edit app)
-      :asking_to_leave | :asking_to_quit => question_keys(edit app)
+      :asking_to_leave | :asking_to_leave_review(_) | :asking_to_quit => question_keys(edit app)
     }
 
     if ui.is_pressed(:escape) and app.escape() == :quit { ui.quit() }
@@ -35,7 +35,8 @@ pub fn show(edit app: App) {
     ui.canvas((edit frame) => match app.phase {
       :menu | :asking_to_quit => menu.draw(edit frame, app)
       :waiting | :singing | :asking_to_leave => stage.draw(edit frame, app)
-      :review(selected) => review.draw(edit frame, app, selected)
+      :review(selected) | :asking_to_leave_review(selected) =>
+        review.draw(edit frame, app, selected)
     })
   })
 }

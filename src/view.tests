@@ -199,7 +199,7 @@ test "the menu keeps the best result for each piece and tempo" {
   game.finish(conductor.next_cue)
   game.press("\r")
   game.finish(_ => none)
-  game.press(escape)
+  game.press("{escape}y")
   expect game.row_with("First Breath").contains("best: 100%") and game.screen().count("best") == 1
   game.press(right)
   expect not game.screen().contains("best")
@@ -208,18 +208,18 @@ test "the menu keeps the best result for each piece and tempo" {
 test "a cleaner result replaces the best, and so does one as clean with fewer breaths" {
   var game = Game.on_stage()
   game.finish(_ => none)
-  game.press(escape)
+  game.press("{escape}y")
   expect game.row_with("First Breath").ends_with("% clean in 0 breaths")
 
   game.press("\r 1")  // Ada's lungs are full, so this breath is wasted.
   game.finish(conductor.next_cue)
   breaths = game.app.performance.breaths()
-  game.press(escape)
+  game.press("{escape}y")
   expect game.row_with("First Breath").ends_with("best: 100% clean in {breaths} breaths")
 
   game.press("\r")
   game.finish(conductor.next_cue)
-  game.press(escape)
+  game.press("{escape}y")
   expect game.row_with("First Breath").ends_with("best: 100% clean in {breaths - 1} breaths")
 }
 
@@ -255,7 +255,7 @@ fn paused_in_tides(tick: Size) -> Game {
 fn in_menu_with_a_result() -> Game {
   var game = Game.on_stage()
   game.finish(_ => none)
-  game.press("{escape}{down}{right}")
+  game.press("{escape}y{down}{right}")
   game
 }
 
@@ -322,8 +322,52 @@ test "Esc asks before it leaves a review, and n goes back to the same fault" {
   expect game.row_with("First Breath").ends_with("best: 58% clean in 0 breaths")
 }
 
+test "an arrow that arrives in two parts keeps the review" {
+  var game = in_review()
+  review = game.screen()
+  game.press(escape)
+  game.press("[B")
+  expect game.screen().contains(review_question)
+  game.press("n")
+  expect game.screen() == review
+}
+
+test "holding Esc on a stage that was opened by r stops at its review's question" {
+  var game = in_review()
+  review = game.screen()
+  game.press("r{escape.repeat(10)}")
+  expect game.screen().contains(review_question)
+  game.press("n")
+  expect game.screen() == review
+}
+
+test "Esc asks in the review of a rehearsal, and of a flawless performance" {
+  var rehearsed = in_review(), flawless = Game.on_stage()
+  rehearsed.press("r ")
+  rehearsed.finish(_ => none)
+  flawless.finish(conductor.next_cue)
+  expect rehearsed.screen().contains("Rehearsal") and flawless.screen().contains("100% clean")
+
+  var game = each(rehearsed, flawless)
+  review = game.screen()
+  game.press(escape)
+  expect game.screen().contains(review_question)
+  game.press("n")
+  expect game.screen() == review
+}
+
+test "the review's question has its row to itself, under a full page of faults" {
+  var game = in_review()
+  game.session.resize(each((80, 24), (200, 40)))
+  review = game.screen().lines().map(line => "{line}")
+  row = review.size - 2
+  expect review[row].contains("beat")
+  game.press(escape)
+  expect game.screen().lines()[row].trim() == review_question
+}
+
 test "while a question shows, no other key does anything, and no time passes" {
-  var game = if each(true, false) { paused_in_tides(50) } else { in_menu_with_a_result() }
+  var game = each(paused_in_tides(50), in_review(), in_menu_with_a_result())
   game.press(escape)
   (asking, app) = (game.screen(), game.app)
   letters = roster.keys.map(key => "{key}")
@@ -342,10 +386,17 @@ test "y and n do nothing unless a question shows" {
   expect game.app == before and not game.session.has_quit()
 }
 
-test "holding Esc in the review keeps the result" {
+test "y and n do nothing in a review that isn't asking" {
+  var game = in_review()
+  before = game.app
+  game.press(each("y", "n"))
+  expect game.app == before
+}
+
+test "holding Esc after leaving the review keeps the result" {
   var game = Game.on_stage()
   game.finish(_ => none)
-  game.press(escape.repeat(10))
+  game.press("{escape.repeat(10)}y{escape.repeat(10)}")
   expect game.screen().contains(quit_question) and not game.session.has_quit()
   expect game.row_with("First Breath").contains("best:")
 }
@@ -400,7 +451,7 @@ test "left and right step through the review too" {
 }
 
 test "Esc, y and n do nothing in a window that's too small, and a question waits" {
-  var game = each(Game.on_stage(), paused_in_tides(50), in_menu_with_a_result())
+  var game = each(Game.on_stage(), paused_in_tides(50), in_review(), in_menu_with_a_result())
   game.press(each("", escape))
   before = game.screen()
 
