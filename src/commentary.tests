@@ -1,5 +1,7 @@
 import ./chord { Chord }
 import ./fault { Fault }
+import ./game { Game }
+import ./repertoire { Piece }
 
 const notes: [Pitch; 12] = [:c5, :c5, :c5, :e4, :e4, :e4, :e4, :e4, :e4, :e4, :e4, :c3]
 
@@ -42,4 +44,21 @@ test "more than three singers are counted, and not named" {
 test "a lurch is described at its worst" {
   expect descriptions(:lurch, ["b..b........", "b..bg.......", "...bg......."])
     == ["Lurch to 75% volume, with 3 singers away"]
+}
+
+// Sings up to this tick, or to the end, with these keys at one tick and no other cues.
+fn sung(piece: Piece, keys: Str, at: Size, until: Size) -> Game {
+  var game = Game.singing(piece)
+  game.skip(at, _ => none)
+  game.press(keys)
+  game.skip(until - at, _ => none)
+  game
+}
+
+test "a lurch with nobody away is put down to those who ran out of air" {
+  words = "Lurch to 83% volume, with 3 singers short of air"
+  var game = sung(:thin_air, "2", at: 110, until: 184)
+  expect game.screen().lines()[22].trim() == words
+  game.finish(_ => none)
+  expect game.row_with("▼ beat 19").trim() == "▼ beat 19  {words}"
 }
