@@ -1,7 +1,9 @@
-import ./chord { Chord }
+import ./chord { Chord, Seat }
 import ./fault { Fault }
 import ./game { Game }
+import ./performance { Performance }
 import ./repertoire { Piece }
+import ./singer { Level }
 
 const notes: [Pitch; 12] = [:c5, :c5, :c5, :e4, :e4, :e4, :e4, :e4, :e4, :e4, :e4, :c3]
 
@@ -61,4 +63,51 @@ test "a lurch with nobody away is put down to those who ran out of air" {
   expect game.screen().lines()[22].trim() == words
   game.finish(_ => none)
   expect game.row_with("▼ beat 19").trim() == "▼ beat 19  {words}"
+}
+
+// Each lurch has to give its lowest percentage, and count just those who sang less than is written
+// in the first tick that had it. This reads back the numbers, whatever the words between them.
+fn expect_lurches_explained(recording: Recording) {
+  for incident in recording.incidents {
+    if incident.fault != :lurch { continue }
+    var lowest = 100, below = List<Voice>()
+    for sample in recording.samples[incident.start..incident.end] {
+      percent = 100 * sample.voices.sum(voice => Int(voice.volume())) / (12 * sample.chord.level)
+      if percent >= lowest { continue }
+      lowest = percent
+      below = sample.voices.filter(voice => voice.volume() < sample.chord.level)
+    }
+
+    away = below.count(voice => voice is :breathed | :gasped)
+    counts = [away, below.size - away].filter(count => count > 0)
+    numbers =
+      describe(incident, recording).words().filter_map(word => word.trim_suffix("%").to_int())
+    expect not counts.is_empty() and numbers == [lowest] + counts
+  }
+}
+
+test "any lurch counts everyone who sang less than is written, and nobody else" (
+  ticks: List<(Level, [Voice; 12])>,
+) {
+  var recording = Recording.new()
+  for (level, voices) in ticks {
+    recording.add(Sample { chord: Chord { notes, level }, voices })
+  }
+
+  expect_lurches_explained(recording)
+}
+
+// Each cue has the ticks to wait before it.
+test "every lurch of a real performance gives its cause" (piece: Piece, cues: List<(u8, Seat)>) {
+  var performance = Performance.new(piece.score())
+  for (wait, seat) in cues {
+    for _ in 0..min(Int(wait), performance.score.length() - performance.now()) {
+      performance.advance()
+    }
+
+    performance.cue(seat)
+  }
+
+  while not performance.is_over() { performance.advance() }
+  expect_lurches_explained(performance.recording)
 }
