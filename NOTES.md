@@ -18,6 +18,7 @@ Should `b` end a gasp? Its ticket has it bring in "everyone who is away", and el
 12. A best result only ever comes from a piece that was sung from start to end with nothing retaken.
 13. Bringing a singer in neither gives them air nor takes any.
 14. If `b` is never pressed, every piece is sung and scored exactly as it was before there was such a key.
+15. A lurch's explanation counts everyone who sang less than is written in its worst tick, and nobody else, so it always gives a cause.
 
 ## Other rules
 - A beat is 10 ticks. A tick lasts 160, 100 or 75 ms, by the tempo, which changes nothing else.
@@ -30,6 +31,7 @@ Should `b` end a gasp? Its ticket has it bring in "everyone who is away", and el
 - A singer's cover grows by one unit a tick, up to twice the written level and never past 20 in all. It stops at once when the gap closes. So breaths that start together, or that span a division, can cause a lurch.
 - A note is in a scramble while it still sounds, but one of its singers is gasping or more than half of them are away.
 - A lurch is any time when the whole chord is more than an eighth below its written volume.
+- A lurch is described at its worst tick, which is the first if several have the same percentage. Those who breathe or gasp in it are "away", and those who sing less than is written are "short of air". A count of 0 is left out. The stage uses the same words as the review, for the worst tick so far.
 - Every piece ends, and no fault ends it early.
 - The score says "divide" wherever the chord gains notes, or two singers of one section stop sharing a note. Otherwise it says "join" if the chord loses notes.
 - A fault that carries on from one tick to the next, on the same note, is counted once.

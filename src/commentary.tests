@@ -1,6 +1,7 @@
+import extra/term_ui as ui
 import ./chord { Chord, Seat }
 import ./fault { Fault }
-import ./game { Game }
+import ./game { Game, down }
 import ./performance { Performance }
 import ./repertoire { Piece }
 import ./singer { Level }
@@ -8,7 +9,8 @@ import ./singer { Level }
 const notes: [Pitch; 12] = [:c5, :c5, :c5, :e4, :e4, :e4, :e4, :e4, :e4, :e4, :e4, :c3]
 
 // Describes each incident of the fault. A tick has a letter for each singer: b if they breathed, g
-// if they gasped, and a dot if they sang what's written.
+// if they gasped, a digit if they sang that much, and a dot if they sang what's written, which
+// is 8.
 fn descriptions(fault: Fault, ticks: [Str]) -> List<Text> {
   var recording = Recording.new()
   for tick in ticks {
@@ -16,6 +18,7 @@ fn descriptions(fault: Fault, ticks: [Str]) -> List<Text> {
     for seat in seats {
       if tick[seat] == 'b' { voices[seat] = :breathed }
       if tick[seat] == 'g' { voices[seat] = :gasped }
+      if tick[seat].to_digit(10) is some(effort) { voices[seat] = :sang(effort) }
     }
 
     recording.add(Sample { chord: Chord { notes, level: 8 }, voices })
@@ -48,6 +51,31 @@ test "a lurch is described at its worst" {
     == ["Lurch to 75% volume, with 3 singers away"]
 }
 
+test "a lurch counts those who are away and those who are short of air, and leaves out a 0" {
+  (tick, words) = each(
+    ("1..1........", "85% volume, with 2 singers short of air"),
+    ("g..1........", "84% volume, with 1 singer away and 1 short of air"),
+    ("b..7.1......", "83% volume, with 1 singer away and 2 short of air"),
+    ("bg.7........", "82% volume, with 2 singers away and 1 short of air"),
+    ("bg.89.......", "84% volume, with 2 singers away"),
+  )
+  expect descriptions(:lurch, [tick]) == ["Lurch to {words}"]
+}
+
+test "a lurch is described at the first of its ticks that have the same percentage" {
+  // These round down to the same percentage, though the second is a unit quieter.
+  var recording = Recording.new()
+  for voice in [Voice.sang(1), :gasped] {
+    var voices = [Voice.sang(14); 12]
+    (voices[0], voices[1], voices[2]) = (voice, :breathed, :sang(12))
+    recording.add(Sample { chord: Chord { notes, level: 14 }, voices })
+  }
+
+  lurch = Incident { fault: :lurch, start: 0, end: 2 }
+  expect recording.incidents.has(lurch)
+  expect describe(lurch, recording) == "Lurch to 82% volume, with 1 singer away and 2 short of air"
+}
+
 // Sings up to this tick, or to the end, with these keys at one tick and no other cues.
 fn sung(piece: Piece, keys: Str, at: Size, until: Size) -> Game {
   var game = Game.singing(piece)
@@ -63,6 +91,23 @@ test "a lurch with nobody away is put down to those who ran out of air" {
   expect game.screen().lines()[22].trim() == words
   game.finish(_ => none)
   expect game.row_with("▼ beat 19").trim() == "▼ beat 19  {words}"
+  expect game.screen().contains("33% clean") and game.screen().contains("Fault 1 of 77")
+}
+
+test "the review gives each lurch's whole line in 80 columns" {
+  (piece, keys, at, fault, beat, words) = each(
+    (Piece.thin_air, "2", 110, 17, 27, "62% volume, with 6 singers away and 1 short of air"),
+    (Piece.first_breath, "", 0, 24, 36, "81% volume, with 4 singers away and 1 short of air"),
+    (Piece.first_breath, "", 0, 3, 23, "80% volume, with 4 singers away"),
+    (Piece.first_breath, "1qaz", 50, 1, 6, "83% volume, with 4 singers away"),
+    // Ada sings her last 7 units here, but that's all that's written.
+    (Piece.first_breath, "1qaz", 50, 7, 25, "84% volume, with 5 singers away"),
+  )
+  var game = sung(piece, keys, at, until: piece.score().length())
+  game.press(down.repeat(fault - 1))
+  expect ui.highlighted_text(game.frame())
+    .lines()
+    .has("beat {"{beat}".pad_start(2)}  Lurch to {words}")
 }
 
 // Each lurch has to give its lowest percentage, and count just those who sang less than is written
