@@ -100,3 +100,30 @@ test "Ctrl-C quits from a window that's too small, where Esc doesn't" {
   Stdin.after(2s, "\x03")
   expect main() == 130 and last_screen().contains("press Ctrl-C to quit")
 }
+
+const ctrl_z = "\x1a"
+
+// The fake terminal comes back from each of these at once, as though fg had been typed.
+fn times_suspended() -> Int {
+  Terminal.set_input_mode.calls.count(call => call.args.mode is :stopped)
+}
+
+// In First Breath, cues Ada at tick 50 and presses Ctrl-Z at tick 56.
+fn suspend_during_a_breath() {
+  Stdin.after(1s, "\r ")
+  Stdin.after(6050ms, "1")
+  Stdin.after(6650ms, ctrl_z)
+}
+
+test "after Ctrl-Z and fg, the piece is paused at that tick, and nobody else has been cued" {
+  run_as_written()
+  suspend_during_a_breath()
+  Stdin.after(10s, "\x03")
+  var app = App.new()
+  _ = run_on_screen(edit app)
+  expect times_suspended() == 1 and app.performance.now() == 56
+
+  ada = app.performance.choir.singers[0]
+  expect last_screen().contains("Paused.") and app.performance.breaths() == 1
+  expect ada.is_breathing() and ada.air == 998
+}
