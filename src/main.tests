@@ -3,6 +3,8 @@ import sockets { FakeSignals }
 import system { FakeEnv, FakeLog, FakeStdin, FakeStdout }
 import unix { FakeTerminal }
 import extra/tui
+import ./game { Game }
+import ./repertoire { Piece }
 
 with Env = FakeEnv.new(),
   Log = FakeLog.new(),
@@ -126,4 +128,37 @@ test "after Ctrl-Z and fg, the piece is paused at that tick, and nobody else has
   ada = app.performance.choir.singers[0]
   expect last_screen().contains("Paused.") and app.performance.breaths() == 1
   expect ada.is_breathing() and ada.air == 998
+}
+
+// Runs the real program on from this game, suspends it, and leaves it alone for a while after fg.
+// It has to be just as they left it, but paused as by Space if the choir was singing.
+fn expect_to_wait_for_player(take game: Game) {
+  var app = copy game.app
+  Stdin.after(10ms, ctrl_z)
+  Stdin.after(5s, "\x03")
+  _ = run_on_screen(edit app)
+
+  if game.app.phase == :singing { game.press(" ") }
+  expect times_suspended() == 1 and app.phase == game.app.phase
+  expect app == game.app and last_screen() == game.screen()
+}
+
+// Sings some or all of a piece, and then presses whichever keys each screen listens for.
+test "wherever the game is suspended, nothing moves until the player's next key" (
+  piece: Piece,
+  ticks: u16,
+  choices: List<u8>,
+) {
+  run_as_written()
+  var game = Game.singing(piece)
+  game.skip(ticks % 1000, _ => none)
+  for choice in choices {
+    _ = game.frame()
+    events = game.session.active_events()
+    game.session.send_event(events[choice % events.size])
+  }
+
+  _ = game.frame()
+  if game.session.has_quit() { game = Game.after_keys("") }
+  expect_to_wait_for_player(game)
 }
