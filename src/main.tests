@@ -3,7 +3,7 @@ import sockets { FakeSignals }
 import system { FakeEnv, FakeLog, FakeStdin, FakeStdout }
 import unix { FakeTerminal }
 import extra/tui
-import ./game { Game }
+import ./game { Game, down, escape, left }
 import ./repertoire { Piece }
 
 with Env = FakeEnv.new(),
@@ -46,10 +46,11 @@ test "a cue just after Esc doesn't swallow the Esc" {
   expect main() == 0
 }
 
-// What the terminal showed just before the program left its alternate screen.
+// What the terminal showed just before the program last left its alternate screen.
 fn last_screen() -> Text {
   var pane = tui.Pane.new(80, 24, 0)
-  _ = pane.push(Stdout.out.cut_bytes("\x1b[?1049l").0)
+  visits = Stdout.out.utf8_lossy().split_text("\x1b[?1049l").map(output => "{output}")
+  _ = pane.push(visits[visits.size - 2])
   pane.frame(0).text()
 }
 
@@ -130,6 +131,19 @@ test "after Ctrl-Z and fg, the piece is paused at that tick, and nobody else has
   expect ada.is_breathing() and ada.air == 998
 }
 
+test "Space sings on after Ctrl-Z and fg, and the piece still sets a best result" {
+  run_as_written()
+  suspend_during_a_breath()
+  Stdin.after(10s, " ")
+  Stdin.after(10650ms, "\x03")
+  var game = Game.after_keys("")
+  _ = run_on_screen(edit game.app)
+  expect game.tick_shown() == 62 and game.air(0) == 1100
+
+  game.finish(_ => none)
+  expect not game.app.performance.is_rehearsal and game.app.best.has((:first_breath, :steady))
+}
+
 // Runs the real program on from this game, suspends it, and leaves it alone for a while after fg.
 // It has to be just as they left it, but paused as by Space if the choir was singing.
 fn expect_to_wait_for_player(take game: Game) {
@@ -141,6 +155,31 @@ fn expect_to_wait_for_player(take game: Game) {
   if game.app.phase == :singing { game.press(" ") }
   expect times_suspended() == 1 and app.phase == game.app.phase
   expect app == game.app and last_screen() == game.screen()
+}
+
+test "Ctrl-Z suspends every other screen, and fg shows it as it was" {
+  run_as_written()
+  (ticks, keys, text) = each(
+    (0, "{escape}{escape}", "Tempo"),
+    (56, " {left}", "Singing on from here"),
+    (56, "{escape}{escape}", "Leave this piece?"),
+    (360, "{down}{down}", "Fault 3 of 24"),
+    (360, escape, "Leave this review?"),
+    (360, "{escape}y{escape}", "Quit, and lose"),
+  )
+  var game = Game.singing(:first_breath)
+  game.skip(ticks, _ => none)
+  game.press(keys)
+  expect game.screen().contains(text)
+  expect_to_wait_for_player(game)
+}
+
+test "Ctrl-Z suspends a window that's too small" {
+  run_as_written()
+  Terminal.columns = 79
+  Stdin.after(1s, ctrl_z)
+  Stdin.after(5s, "\x03")
+  expect main() == 130 and times_suspended() == 1 and last_screen().contains("at least 80 by 24")
 }
 
 // Sings some or all of a piece, and then presses whichever keys each screen listens for.

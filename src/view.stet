@@ -12,6 +12,12 @@ const min_rows = 24
 
 // This runs again after every key or timer, so the state changes only inside a handler.
 pub fn show(edit app: App) {
+  // Ctrl-Z pauses the piece, and is then passed on, so that it still suspends the program.
+  ui.intercept_keys(event => {
+    if event is :key(:char('z'), :ctrl) { app.pause() }
+    false
+  })
+
   ui.with_size((columns, rows) => {
     if columns < min_columns or rows < min_rows {
       // Nobody can cue singers whom they can't see. Pausing again does no harm.
