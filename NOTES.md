@@ -51,7 +51,8 @@ Should `b` end a gasp? Its ticket has it bring in "everyone who is away", and el
 - Esc in the menu asks "Quit, and lose your best results?" if there's one for any piece at any tempo.
 - Only `y` and `n` answer a question, and the game's other keys do nothing while it shows. `n` leaves the pause, the review or the menu just as it was. Ctrl-C and signals end the program at once, from anywhere.
 - Ctrl-Z suspends the game from anywhere, even in a window that's too small. If the choir was singing, `fg` shows an ordinary pause at that tick, and otherwise the screen as it was.
-- Capital letters cue singers, bring them in, answer questions and open a rehearsal too. Alt with a key counts as Esc and then that key.
+- Capital letters cue singers, bring them in, answer questions and open a rehearsal too.
+- Alt with a letter or a digit counts as Esc and then that key, except for capital `O`. Alt-`O`, Alt-`[` and Alt with an arrow may be ignored, and so needn't pause the piece.
 - A window that's smaller than 80 by 24 pauses the piece, and none of the game's keys work in it, so its message names Ctrl-C. A question waits until the window is large enough again.
 - First Breath's hint gives an order of keys and a pace, and following it is flawless at every tempo.
 - The colors are for a dark background.

@@ -27,6 +27,15 @@ test "each key cues the singer beside it, and nobody else" {
   expect game.app.performance.choir.singers.count(singer => singer.is_singing()) == 11
 }
 
+test "Alt with a letter or a digit, other than O, counts as Esc and then that key" {
+  key = each("abcdefghijklmnopqrstuvwxyzABCDEFGHIJKLMNPQRSTUVWXYZ0123456789".char_list())
+  var together = paused_in_tides(1), apart = paused_in_tides(1)
+  together.press("{escape}{key}")
+  apart.press(escape)
+  apart.press("{key}")
+  expect together.app == apart.app
+}
+
 test "gauges drain, and show who is covering" {
   var game = Game.on_stage()
   expect game.row_with("Bea").count("▆") == 10
