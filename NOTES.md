@@ -1,8 +1,5 @@
 # Notes
 
-## Open question
-Should `b` end a gasp? Its ticket has it bring in "everyone who is away", and elsewhere that includes those who are gasping. But rule 4 says that no key gets a singer out of a gasp, and the ticket doesn't name that rule or give a case with a gasp. So `b` ends only breaths, and a gasp runs its 24 ticks. To have it end gasps too, rule 4 would have to change.
-
 ## Rules that must always hold
 1. A note sounds only while at least one singer assigned to it has air, and it always sounds while one of them is singing.
 2. A singer works harder only to cover a gap on their own note.
