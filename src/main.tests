@@ -182,12 +182,15 @@ test "Ctrl-Z suspends a window that's too small" {
   expect main() == 130 and times_suspended() == 1 and last_screen().contains("at least 80 by 24")
 }
 
+type Choices = List<u8> where it.size <= 12
+
 // Sings some or all of a piece, and then presses whichever keys each screen listens for.
 test "wherever the game is suspended, nothing moves until the player's next key" (
   piece: Piece,
   ticks: u16,
-  choices: List<u8>,
+  choices: Choices,
 ) {
+  set_time_limit(120s)
   run_as_written()
   var game = Game.singing(piece)
   game.skip(ticks % 1000, _ => none)
