@@ -4,6 +4,7 @@ import ./choir { members }
 import ./chord { Seat, seats }
 import ./forecast
 import ./game { Game, escape, left, right }
+import ./hint
 import ./recording { Incident }
 import ./repertoire { Piece }
 
@@ -129,10 +130,9 @@ test "b does nothing in a window that's too small" {
 }
 
 test "a performance with b sets a best result, and b does nothing in the review or the menu" {
-  keys = "1qaz2wsx3edc"
   var game = Game.singing(:first_breath)
   for turn in 0..36 {
-    game.press(keys[turn % 12..turn % 12 + 1])
+    game.press("{hint.key(turn)}")
     game.sing_to(10 * turn + 8)
     game.press("b")
     game.sing_to(10 * turn + 10)

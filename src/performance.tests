@@ -1,3 +1,4 @@
+import ./hint
 import ./model { Model }
 import ./repertoire { Piece }
 
@@ -39,10 +40,9 @@ test "with breaths alone, each piece is sung and scored as it always was" {
     (Piece.thin_air, "58% clean in 37 breaths", 30, 48545),
     (Piece.endless_chord, "40% clean in 57 breaths", 75, 76368),
   )
-  order: [Seat; 12] = [0, 3, 6, 9, 1, 4, 7, 10, 2, 5, 8, 11]
   var performance = Performance.new(piece.score())
-  for tick in 0..performance.score.length() {
-    if tick % 13 == 0 { performance.cue(order[tick / 13 % 12]) }
+  while not performance.is_over() {
+    if hint.next_cue(performance, ticks_per_key: 13) is some(seat) { performance.cue(seat) }
     performance.advance()
   }
 

@@ -5,19 +5,14 @@ import ./chord { Seat }
 import ./fault { Kind }
 import ./forecast
 import ./game { Game, down, escape, left, right }
+import ./hint
 import ./performance { Performance, Signal }
 import ./repertoire { Piece }
-
-const hint_order: [Seat; 12] = [0, 3, 6, 9, 1, 4, 7, 10, 2, 5, 8, 11]
 
 const leave_question = "Leave this piece?"
 const rehearsal_message = "Singing on from here will be a rehearsal, and sets no best result."
 
-// First Breath's order of keys, one every 10 ticks from tick 0.
-fn by_hint(performance: Performance) -> Seat? {
-  now = performance.now()
-  if now % 10 == 0 { hint_order[now / 10 % 12] } else { none }
-}
+fn by_hint(performance: Performance) -> Seat? { hint.next_cue(performance, ticks_per_key: 10) }
 
 // The screen without its message and key help.
 fn Game.stage(edit self) -> Text { @screen().lines()[..22].join("\n") }

@@ -1,5 +1,6 @@
 import ./chord { Seat }
 import ./conductor
+import ./hint
 import ./performance { Performance }
 import ./recording { Incident }
 
@@ -28,13 +29,9 @@ test "every piece can be sung without a fault, with four ticks or more between k
 test "no piece sings itself" { expect incidents_in(each(Piece.all), _ => none).size >= 8 }
 
 test "the pieces with solos can't be won by going round the choir without reading the score" {
-  order: [Seat; 12] = [0, 3, 6, 9, 1, 4, 7, 10, 2, 5, 8, 11]
   piece = each(Piece.thin_air, Piece.endless_chord)
-  period = each(3..12)
-  incidents = incidents_in(piece, performance => {
-    if performance.now() % period == 0 { order[performance.now() / period % 12] } else { none }
-  })
-
+  ticks_per_key = each(3..12)
+  incidents = incidents_in(piece, performance => hint.next_cue(performance, ticks_per_key))
   expect incidents.any(incident => incident.fault is :hole(_))
 }
 

@@ -3,6 +3,7 @@ import ./chord { Seat }
 import ./conductor
 import ./fault { Kind, faults_in }
 import ./game { Game, down, escape, left, right, up }
+import ./hint
 import ./paint
 import ./repertoire { Piece }
 
@@ -182,10 +183,9 @@ test "First Breath's whole hint shows in the smallest window, on the menu and on
 
 test "following First Breath's hint is flawless at every tempo" {
   (tempo_key, ticks_per_key, breaths) = each((left, 6, 60), ("", 10, 36), (right, 13, 28))
-  keys = "1qaz2wsx3edc".char_list()
   var game = Game.after_keys("{tempo_key}\r ")
   for turn in 0..Piece.first_breath.score().length().ceil_div(ticks_per_key) {
-    game.press("{keys[turn % keys.size]}")
+    game.press("{hint.key(turn)}")
     game.wait(ticks_per_key)
   }
 
