@@ -3,28 +3,13 @@ import ./app { Phase }
 import ./choir { members }
 import ./chord { Seat, seats }
 import ./forecast
-import ./game { Game, escape, left, right }
+import ./game { Game, ada, bea, cleo, dara, escape, left, right }
 import ./hint
 import ./recording { Incident }
 import ./repertoire { Piece }
 
-const ada = 0
-const bea = 1
-const cleo = 2
-const dara = 3
-
-fn Game.sing_to(edit self, tick: Size) { @skip(tick - @tick_shown(), _ => none) }
-
-// Types each of these keys at its tick, in a window that's wide enough to show each ×.
-fn played(piece: Piece, keys: [(Size, Str)]) -> Game {
-  var game = Game.singing(piece, columns: 160)
-  for (tick, typed) in keys {
-    game.sing_to(tick)
-    game.press(typed)
-  }
-
-  game
-}
+// This window is wide enough to show each ×.
+fn played_wide(piece: Piece, keys: [(Size, Str)]) -> Game { Game.played(piece, keys, columns: 160) }
 
 // What's written after the singer's gauge.
 fn Game.status(edit self, seat: Seat) -> Text {
@@ -39,7 +24,7 @@ fn Game.expect_gasp(edit self, seat: Seat, tick: Int) {
 }
 
 test "b brings a soloist back in time for her solo" {
-  var game = played(:thin_air, [(94, "1"), (100, "")])
+  var game = played_wide(:thin_air, [(94, "1"), (100, "")])
   var without_b = copy game
   expect game.status(ada) == "breath"
   game.expect_gasp(ada, 256)
@@ -57,7 +42,7 @@ test "b brings a soloist back in time for her solo" {
 }
 
 test "B brings in everyone who is breathing, and each status, +N and × shows it at once" {
-  var game = played(:first_breath, [(50, "1"), (53, "q"), (56, "")])
+  var game = played_wide(:first_breath, [(50, "1"), (53, "q"), (56, "")])
   expect seats[..6].map(seat => game.status(seat)) == ["breath", "+2", "+2", "breath", "+2", "+2"]
   for (seat, tick) in [(ada, 244), (bea, 203), (dara, 259)] { game.expect_gasp(seat, tick) }
 
@@ -68,7 +53,7 @@ test "B brings in everyone who is breathing, and each status, +N and × shows it
 }
 
 test "cover starts from nothing for a singer who was brought in" {
-  var game = played(:first_breath, [(50, "1"), (56, "b2")])
+  var game = played_wide(:first_breath, [(50, "1"), (56, "b2")])
   expect [ada, bea, cleo].map(seat => game.status(seat)) == ["+1", "breath", "+2"]
   game.wait(1)
   expect (game.status(ada), game.status(cleo), game.air(ada)) == ("+2", "+2", 993)
@@ -76,14 +61,14 @@ test "cover starts from nothing for a singer who was brought in" {
 
 test "keys in one tick act in the order that they were pressed" {
   (keys, status, air) = each(("1b", "", 852), ("b1", "breath", 1100))
-  var game = played(:first_breath, [(50, keys)])
+  var game = played_wide(:first_breath, [(50, keys)])
   expect game.status(ada) == status and game.air(ada) == 900
   game.sing_to(62)
   expect game.air(ada) == air and game.app.performance.breaths() == 1
 }
 
 test "a singer who was brought in can at once be cued for a whole new breath" {
-  var game = played(:first_breath, [(50, "1"), (56, "b1")])
+  var game = played_wide(:first_breath, [(50, "1"), (56, "b1")])
   game.sing_to(67)
   expect game.status(ada) == "breath"
   game.wait(1)
@@ -93,7 +78,7 @@ test "a singer who was brought in can at once be cued for a whole new breath" {
 // Bea gasps from tick 207 to 230.
 test "b gets nobody out of a gasp, and still brings in those who are breathing" {
   tick = each(207, 208, 230)
-  var game = played(:first_breath, [(tick, "q")])
+  var game = played_wide(:first_breath, [(tick, "q")])
   gasping = game.app.performance.choir.singers[bea]
   game.press("b")
   expect game.status(bea) == "GASP!" and game.app.performance.choir.singers[bea] == gasping
@@ -103,7 +88,7 @@ test "b gets nobody out of a gasp, and still brings in those who are breathing" 
 }
 
 test "b does nothing if nobody is breathing" {
-  var game = played(:first_breath, [(50, "q"), (each(62, 210), "")])
+  var game = played_wide(:first_breath, [(50, "q"), (each(62, 210), "")])
   before = game.app
   game.press("b")
   expect game.app == before
@@ -111,7 +96,7 @@ test "b does nothing if nobody is breathing" {
 
 test "b does nothing in a pause, at an earlier tick or during a question" {
   (keys, way_back) = each((" ", " "), (" ,", ". "), (" {escape}", "n "))
-  var game = played(:first_breath, [(50, "1"), (56, keys)])
+  var game = played_wide(:first_breath, [(50, "1"), (56, keys)])
   (screen, app) = (game.screen(), game.app)
   game.press("b")
   expect game.screen() == screen and game.app == app
@@ -122,7 +107,7 @@ test "b does nothing in a pause, at an earlier tick or during a question" {
 }
 
 test "b does nothing in a window that's too small" {
-  var game = played(:first_breath, [(50, "1"), (56, "")])
+  var game = played_wide(:first_breath, [(50, "1"), (56, "")])
   before = game.app.performance
   game.session.resize(each((79, 24), (80, 23)))
   game.press("b")
@@ -150,7 +135,7 @@ test "a performance with b sets a best result, and b does nothing in the review 
 }
 
 test "b leaves a breath alone if the piece ended during it" {
-  var game = played(:first_breath, [(355, "q"), (360, "")])
+  var game = played_wide(:first_breath, [(355, "q"), (360, "")])
   before = game.app
   expect before.performance.choir.singers[dara].is_breathing()
   game.press("b")
@@ -159,7 +144,7 @@ test "b leaves a breath alone if the piece ended during it" {
 
 // Two breaths were cut short at tick 56, and the piece is paused at tick 70.
 fn paused_after_b() -> Game {
-  played(:first_breath, [(50, "1"), (53, "q"), (56, "B"), (70, " ")])
+  played_wide(:first_breath, [(50, "1"), (53, "q"), (56, "B"), (70, " ")])
 }
 
 test "looking back shows a b as one of its tick's cues, with no mark" {
@@ -198,7 +183,7 @@ test "singing on from the tick after a b keeps it" {
 }
 
 test "a b just before a pause is kept by looking back and coming forward again" {
-  var game = played(:first_breath, [(50, "1"), (56, "b ,")])
+  var game = played_wide(:first_breath, [(50, "1"), (56, "b ,")])
   expect game.status(ada) == "breath"
   game.press(". ")
   expect game.status(ada) == "" and not game.app.performance.is_rehearsal

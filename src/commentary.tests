@@ -76,18 +76,9 @@ test "a lurch is described at the first of its ticks that have the same percenta
   expect describe(lurch, recording) == "Lurch to 82% volume, with 1 singer away and 2 short of air"
 }
 
-// Sings up to this tick, or to the end, with these keys at one tick and no other cues.
-fn sung(piece: Piece, keys: Str, at: Size, until: Size) -> Game {
-  var game = Game.singing(piece)
-  game.skip(at, _ => none)
-  game.press(keys)
-  game.skip(until - at, _ => none)
-  game
-}
-
 test "a lurch with nobody away is put down to those who ran out of air" {
   words = "Lurch to 83% volume, with 3 singers short of air"
-  var game = sung(:thin_air, "2", at: 110, until: 184)
+  var game = Game.played(:thin_air, [(110, "2"), (184, "")])
   expect game.screen().lines()[22].trim() == words
   game.finish(_ => none)
   expect game.row_with("▼ beat 19").trim() == "▼ beat 19  {words}"
@@ -103,7 +94,8 @@ test "the review gives each lurch's whole line in 80 columns" {
     // Ada sings her last 7 units here, but that's all that's written.
     (Piece.first_breath, "1qaz", 50, 7, 25, "84% volume, with 5 singers away"),
   )
-  var game = sung(piece, keys, at, until: piece.score().length())
+  var game = Game.played(piece, [(at, keys)])
+  game.finish(_ => none)
   game.press(down.repeat(fault - 1))
   expect ui.highlighted_text(game.frame())
     .lines()

@@ -1,6 +1,6 @@
 import ./chord { Pitch, Seat }
 import ./game { Game }
-import ./model { Model }
+import ./model { Model, Pace }
 import ./performance { Signal }
 import ./repertoire { Piece }
 import ./score { Passage, Score }
@@ -18,8 +18,6 @@ test "the check of a forecast runs to its end" {
   game.skip(each(0, 207, 359), _ => none)
   expect comes_true(game.app, each(0..12))
 }
-
-type Pace = Int where 1 <= it <= 20
 
 test "after any cues, the plain model gasps just where it was forecast" (
   piece: Piece,

@@ -13,6 +13,16 @@ pub const down = "\x1b[B"
 pub const right = "\x1b[C"
 pub const left = "\x1b[D"
 
+// The seats of the singers whom the tests name.
+pub const ada = 0
+pub const bea = 1
+pub const cleo = 2
+pub const dara = 3
+
+pub const piece_question = "Leave this piece?"
+pub const review_question = "Leave this review?"
+pub const quit_question = "Quit, and lose your best results?"
+
 pub data Game { app: App, session: ui.Session }
 
 pub fn Game.after_keys(keys: Str) -> Game {
@@ -26,6 +36,17 @@ pub fn Game.on_stage() -> Game { Game.after_keys("\r") }
 pub fn Game.singing(piece: Piece, columns: Int = 80, rows: Int = 24) -> Game {
   var game = Game.after_keys("{down.repeat(Int(piece))}\r ")
   game.session.resize((columns, rows))
+  game
+}
+
+// Starts the piece, and types each of these keys at its tick.
+pub fn Game.played(piece: Piece, keys: [(Size, Str)], columns: Int = 80) -> Game {
+  var game = Game.singing(piece, columns)
+  for (tick, typed) in keys {
+    game.sing_to(tick)
+    game.press(typed)
+  }
+
   game
 }
 
@@ -72,6 +93,8 @@ pub fn Game.skip(edit self, ticks: Size, player: fn(Performance) -> Seat?) {
     @app.tick()
   }
 }
+
+pub fn Game.sing_to(edit self, tick: Size) { @skip(tick - @tick_shown(), _ => none) }
 
 // Sings the rest of the piece without drawing it.
 pub fn Game.finish(edit self, player: fn(Performance) -> Seat?) {

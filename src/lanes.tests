@@ -1,5 +1,5 @@
 import ./conductor
-import ./game { Game, left, right }
+import ./game { Game, ada, bea, cleo, dara, left, right }
 import ./repertoire { Piece }
 import ./screen { Screen }
 
@@ -114,11 +114,6 @@ fn Game.expect_mark(edit self, seat: Seat, tick: Int?) {
   expect column == tick.map(at => at / 2 - now / 2)
   expect forecast.next_gasps(@app.performance)[seat] == tick
 }
-
-const ada = 0
-const bea = 1
-const cleo = 2
-const dara = 3
 
 test "a × counts the cover for gasps that would come first" {
   var game = Game.singing(:first_breath, columns: 160)

@@ -3,7 +3,7 @@ import sockets { FakeSignals }
 import system { FakeEnv, FakeLog, FakeStdin, FakeStdout }
 import unix { FakeTerminal }
 import extra/tui
-import ./game { Game, down, escape, left }
+import ./game { Game, down, escape, left, piece_question, quit_question, review_question }
 import ./repertoire { Piece }
 
 with Env = FakeEnv.new(),
@@ -70,21 +70,21 @@ test "y quits with status 0" {
   reach_quit_question()
   Stdin.after(41s, "y")
   expect main() == 0 and Terminal.mode is :normal
-  expect last_screen().contains("Quit, and lose your best results?")
+  expect last_screen().contains(quit_question)
 }
 
 test "Ctrl-C doesn't wait for an answer" {
   run_as_written()
   reach_quit_question()
   Stdin.after(41s, "\x03")
-  expect main() == 130 and last_screen().contains("Quit, and lose your best results?")
+  expect main() == 130 and last_screen().contains(quit_question)
 }
 
 test "Ctrl-C doesn't wait for an answer in the review" {
   run_as_written()
   reach_review_question()
   Stdin.after(41s, "\x03")
-  expect main() == 130 and last_screen().contains("Leave this review?")
+  expect main() == 130 and last_screen().contains(review_question)
 }
 
 test "a signal doesn't wait for an answer" {
@@ -93,7 +93,7 @@ test "a signal doesn't wait for an answer" {
   Stdin.after(2s, "\x1b\x1b")
   Signals.after(5s, :term)
   _ = main()
-  expect Signals.exit_signal == :term and last_screen().contains("Leave this piece?")
+  expect Signals.exit_signal == :term and last_screen().contains(piece_question)
 }
 
 test "Ctrl-C quits from a window that's too small, where Esc doesn't" {
@@ -162,10 +162,10 @@ test "Ctrl-Z suspends every other screen, and fg shows it as it was" {
   (ticks, keys, text) = each(
     (0, "{escape}{escape}", "Tempo"),
     (56, " {left}", "Singing on from here"),
-    (56, "{escape}{escape}", "Leave this piece?"),
+    (56, "{escape}{escape}", piece_question),
     (360, "{down}{down}", "Fault 3 of 24"),
-    (360, escape, "Leave this review?"),
-    (360, "{escape}y{escape}", "Quit, and lose"),
+    (360, escape, review_question),
+    (360, "{escape}y{escape}", quit_question),
   )
   var game = Game.singing(:first_breath)
   game.skip(ticks, _ => none)

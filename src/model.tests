@@ -4,6 +4,9 @@ import ./singer { Voice }
 
 const capacities = [1100, 1000, 1200, 1200, 1300, 1100, 1100, 1300, 1200, 1300, 1200, 1400]
 
+// The ticks between the cues that a test draws for both choirs.
+pub type Pace = Int where 1 <= it <= 20
+
 pub data Lungs { air: Int, cover: Int = 0, ticks_away: Int = 0, is_gasping: Bool = false }
 pub data Model { singers: List<Lungs>, breaths: Int = 0 }
 

@@ -1,5 +1,5 @@
 import ./hint
-import ./model { Model }
+import ./model { Model, Pace }
 import ./repertoire { Piece }
 
 test "gasps and ignored cues don't count as breaths" {
@@ -50,8 +50,6 @@ test "with breaths alone, each piece is sung and scored as it always was" {
   expect performance.recording.incidents.size == faults
   expect performance.recording.samples.sum(sample => sample.volume()) == total_volume
 }
-
-type Pace = Int where 1 <= it <= 20
 
 fn Performance.give(edit self, signal: Signal) {
   match signal {

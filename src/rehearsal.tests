@@ -4,12 +4,11 @@ import ./app { App, Move }
 import ./chord { Seat }
 import ./fault { Kind }
 import ./forecast
-import ./game { Game, down, escape, left, right }
+import ./game { Game, ada, bea, cleo, down, escape, left, piece_question, right }
 import ./hint
 import ./performance { Performance, Signal }
 import ./repertoire { Piece }
 
-const leave_question = "Leave this piece?"
 const rehearsal_message = "Singing on from here will be a rehearsal, and sets no best result."
 
 fn by_hint(performance: Performance) -> Seat? { hint.next_cue(performance, ticks_per_key: 10) }
@@ -113,7 +112,7 @@ test "Esc asks at any tick, and a rehearsal sets no first result" {
   expect game.stage() == Game.after_keys("{down}\r").stage() and first_beat.contains("beat 1 ┃")
 
   game.press("{escape.repeat(10)}{right}")
-  expect game.screen().contains(leave_question) and game.tick_shown() == 0
+  expect game.screen().contains(piece_question) and game.tick_shown() == 0
   game.press("n")
   expect game.screen() == first_beat
   game.press(right.repeat(5))
@@ -148,7 +147,7 @@ test "going back to tick 0 is still a rehearsal, and Esc still asks" {
   var game = Game.singing(:first_breath)
   game.wait(1)
   game.press(" , {escape.repeat(10)}")
-  expect game.says_rehearsal() and game.screen().contains(leave_question)
+  expect game.says_rehearsal() and game.screen().contains(piece_question)
   game.press("n")
   game.finish(by_hint)
   expect game.says_rehearsal() and game.screen().contains("100% clean") and game.app.best.is_empty()
@@ -188,7 +187,7 @@ test "all of a rehearsal's stage fits in the smallest window, and a smaller one 
 // The review of Parting Ways, sung with one cue, for Ada at tick 150.
 fn after_one_cue() -> Game {
   var game = Game.singing(:parting_ways, columns: 160)
-  game.finish(performance => if performance.now() == 150 { 0 } else { none })
+  game.finish(performance => if performance.now() == 150 { ada } else { none })
   expect game.screen().contains("30% clean in 1 breath ")
   expect game.screen().contains("Fault 1 of 83")
   game
@@ -206,7 +205,7 @@ test "r opens the stage four beats before the fault, and Esc returns with no que
   game.press("r")
   expect game.screen().contains("beat 13 ┃") and game.tick_shown() == 120
   expect game.tallies() == "○ 0 holes  ! 0 scrambles  ▼ 0 lurches"
-  expect (game.air(0), game.air(1), game.air(2)) == (380, 280, 480)
+  expect (game.air(ada), game.air(bea), game.air(cleo)) == (380, 280, 480)
   expect forecast.next_gasps(game.app.shown())[..3] == [some(179), some(167), some(187)]
   expect game.tick_of('×', "Ada") == 178 and game.tick_of('×', "Cleo") == 186
   expect game.tick_of('v', "Ada") == 150
@@ -215,7 +214,7 @@ test "r opens the stage four beats before the fault, and Esc returns with no que
 
   game.press(right.repeat(3))
   before_cue = game.screen()
-  expect not game.row_with("Ada").contains("breath") and game.air(0) == 200
+  expect not game.row_with("Ada").contains("breath") and game.air(ada) == 200
   expect game.tick_of('×', "Bea") == 166
   game.press(".")
   expect game.row_with("Ada").contains("breath") and game.tick_of('v', "Ada") is none
@@ -281,7 +280,7 @@ test "leaving a rehearsal returns to its review as it was, and asks if a tick ha
   ticks = each(0, 10)
   game.wait(ticks)
   game.press(escape.repeat(2))
-  expect game.screen().contains(leave_question) == (ticks > 0)
+  expect game.screen().contains(piece_question) == (ticks > 0)
   game.press("y")
   expect game.screen() == review and game.app == app and not game.says_rehearsal()
 }

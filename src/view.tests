@@ -2,7 +2,9 @@
 import ./chord { Seat }
 import ./conductor
 import ./fault { Kind, faults_in }
-import ./game { Game, down, escape, left, right, up }
+import ./game {
+  Game, down, escape, left, piece_question, quit_question, review_question, right, up,
+}
 import ./hint
 import ./paint
 import ./repertoire { Piece }
@@ -248,10 +250,6 @@ test "Esc asks nothing on a stage that was never started" {
   expect game.session.has_quit()
 }
 
-const leave_question = "Leave this piece?"
-const review_question = "Leave this review?"
-const quit_question = "Quit, and lose your best results?"
-
 // Sings Tides to this tick, and pauses with Esc.
 fn paused_in_tides(tick: Size) -> Game {
   var game = Game.singing(:tides)
@@ -275,7 +273,7 @@ test "Esc asks before it leaves a piece, and n goes back to the pause" {
   expect paused.contains("Paused.")
 
   game.press(escape.repeat(each(1, 9)))
-  expect game.screen().contains(leave_question) and game.help() == "y leave   n stay"
+  expect game.screen().contains(piece_question) and game.help() == "y leave   n stay"
   game.press(each("n", "N"))
   game.wait(3)
   expect game.screen() == paused
