@@ -2,7 +2,6 @@
 import ./app { Phase }
 import ./choir { members }
 import ./chord { Seat, seats }
-import ./forecast
 import ./game { Game, ada, bea, cleo, dara, escape, left, right }
 import ./hint
 import ./recording { Incident }
@@ -16,11 +15,6 @@ fn Game.status(edit self, seat: Seat) -> Text {
   var status = ""
   for glyph in @row_with(members[seat].name).char_list()[25..32] { status.push_char(glyph) }
   status.trim()
-}
-
-fn Game.expect_gasp(edit self, seat: Seat, tick: Int) {
-  expect forecast.next_gasps(@app.shown())[seat] == tick
-  expect @tick_of('×', members[seat].name) == tick / 2 * 2
 }
 
 test "b brings a soloist back in time for her solo" {
@@ -158,10 +152,8 @@ test "looking back shows a b as one of its tick's cues, with no mark" {
   expect game.status(ada) == "breath" and game.air(ada) == 998
 
   game.press(left)
-  expect game.tick_of('v', "Ada") == 50 and game.tick_of('v', "Dara") == 53 / 2 * 2
+  expect game.marks('v') == [(ada, 50), (dara, 53 / 2 * 2)]
   expect game.app.cues_to_come().map(cue => cue.tick) == [50, 53, 56]
-  lines = seats.flat_map(seat => copy game.row_with(members[seat].name).char_list()[36..])
-  expect lines.count(glyph => glyph == 'v') == 2
 
   game.press(right.repeat(2))
   expect game.screen() == paused and game.app == app

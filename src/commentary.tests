@@ -79,7 +79,7 @@ test "a lurch is described at the first of its ticks that have the same percenta
 test "a lurch with nobody away is put down to those who ran out of air" {
   words = "Lurch to 83% volume, with 3 singers short of air"
   var game = Game.played(:thin_air, [(110, "2"), (184, "")])
-  expect game.screen().lines()[22].trim() == words
+  expect game.message() == words
   game.finish(_ => none)
   expect game.row_with("▼ beat 19").trim() == "▼ beat 19  {words}"
   expect game.screen().contains("33% clean") and game.screen().contains("Fault 1 of 77")

@@ -2,9 +2,11 @@
 import extra/term_ui as ui
 import extra/tui { Frame }
 import ./app { App }
-import ./chord { Seat }
+import ./chord { Seat, seats }
+import ./forecast
 import ./performance { Performance }
 import ./repertoire { Piece }
+import ./screen { Screen, message_row }
 import ./view
 
 pub const escape = "\x1b"
@@ -61,16 +63,35 @@ pub fn Game.row_with(edit self, text: Str) -> Text {
   screen.lines().first_where(line => line.contains(text)) else panic("no {text} in {screen}")
 }
 
-pub fn Game.help(edit self) -> Text { @screen().lines()[23].trim() }
+pub fn Game.message(edit self) -> Text { @screen().lines()[message_row].trim() }
+
+pub fn Game.help(edit self) -> Text { @screen().lines()[message_row + 1].trim() }
+
+// The screen without its message and key help.
+pub fn Game.above_message(edit self) -> Text { @screen().lines()[..message_row].join("\n") }
 
 pub fn Game.tick_shown(self) -> Size { @app.shown().now() }
 
 pub fn Game.air(self, seat: Seat) -> Int { @app.shown().choir.singers[seat].air }
 
-// The column of this glyph on a singer's line, as the first tick that it stands for.
-pub fn Game.tick_of(edit self, glyph: Char, name: Str) -> Int? {
-  column = try @row_with(name).char_list()[36..].find(glyph)
-  2 * (@tick_shown() / 2 + column)
+// Each place where the lanes have this glyph, as its singer and the first tick of its column.
+pub fn Game.marks(edit self, glyph: Char) -> List<(Int, Int)> {
+  screen = Screen.of(@frame())
+  var marks = List<(Int, Int)>()
+  for seat in seats {
+    for column, drawn in screen.lane(seat).char_list() {
+      if drawn == glyph { marks.push((seat, 2 * (@tick_shown() / 2 + column))) }
+    }
+  }
+
+  marks
+}
+
+// Expects the singer's next gasp at this tick and their × in its column, or else neither.
+pub fn Game.expect_gasp(edit self, seat: Seat, tick: Int?) {
+  expect forecast.next_gasps(@app.shown())[seat] == tick
+  expect @marks('×').first_where(mark => mark.0 == seat).map(mark => mark.1)
+    == tick.map(at => at / 2 * 2)
 }
 
 pub fn Game.press(edit self, keys: Str) {

@@ -1,11 +1,7 @@
 import ./conductor
 import ./game { Game, ada, bea, cleo, dara, left, right }
 import ./repertoire { Piece }
-import ./screen { Screen }
-
-fn Screen.lane(self, seat: Seat, column: Int) -> Text {
-  @text_at(column, @find_row("[{roster.keys[seat]}]"))
-}
+import ./screen { Screen, lane_column }
 
 test "a solo is marked as it comes, and while it's sung" {
   var game = Game.singing(:thin_air)
@@ -43,7 +39,7 @@ test "every change of notes in every piece shows who will share a note, and who 
         label[(gasp - tick) / 2] = '×'
       }
 
-      lane = screen.lane(seat, 46).char_list()
+      lane = screen.lane(seat).char_list()[20 / 2..]
       expect lane[..label.size] == label and lane[label.size] != ' '
     }
   }
@@ -74,8 +70,8 @@ test "each lane has one ×, just where that singer goes on to gasp" {
     performance = game.app.performance
     gasps = gasp_ticks(performance)
     for seat in seats {
-      lane = screen.lane(seat, 36)
-      if gasps[seat] is some(tick) and tick / 2 - performance.now() / 2 < 160 - 36 {
+      lane = screen.lane(seat)
+      if gasps[seat] is some(tick) and tick / 2 - performance.now() / 2 < 160 - lane_column {
         expect lane.count("×") == 1
         expect lane.char_list()[tick / 2 - performance.now() / 2] == '×'
         (before, after) = lane.cut_text("×")
@@ -107,33 +103,25 @@ test "the gasp that's under way shows as a break, and the × marks the one after
   expect game.row_with("[2]").contains("GASP!  │C5┃·······│B4··━━━━━━━━━━━━━━━━━━━━━━━━━│C5━×╌")
 }
 
-// Expects this singer's × in the column of this tick, or nowhere.
-fn Game.expect_mark(edit self, seat: Seat, tick: Int?) {
-  now = @app.performance.now()
-  column = Screen.of(@frame()).lane(seat, 36).char_list().find('×')
-  expect column == tick.map(at => at / 2 - now / 2)
-  expect forecast.next_gasps(@app.performance)[seat] == tick
-}
-
 test "a × counts the cover for gasps that would come first" {
   var game = Game.singing(:first_breath, columns: 160)
   game.skip(160, _ => none)
-  game.expect_mark(ada, 219)
-  game.expect_mark(bea, 207)
-  game.expect_mark(cleo, 228)
+  game.expect_gasp(ada, 219)
+  game.expect_gasp(bea, 207)
+  game.expect_gasp(cleo, 228)
 }
 
 test "a cue at once moves the × of everyone whom it affects" {
   var game = Game.singing(:parting_ways, columns: 160)
   game.skip(150, _ => none)
-  game.expect_mark(bea, 167)
-  game.expect_mark(dara, 193)
+  game.expect_gasp(bea, 167)
+  game.expect_gasp(dara, 193)
 
   game.press("1")
-  game.expect_mark(ada, 263)
-  game.expect_mark(bea, 160)
-  game.expect_mark(cleo, 188)
-  game.expect_mark(dara, 193)
+  game.expect_gasp(ada, 263)
+  game.expect_gasp(bea, 160)
+  game.expect_gasp(cleo, 188)
+  game.expect_gasp(dara, 193)
 
   game.wait(9)
   expect not game.row_with("[2]").contains("GASP!")
@@ -145,29 +133,16 @@ test "a singer has a × just if they would gasp before the piece ends" {
   var game = Game.singing(:first_breath, columns: 160)
   game.skip(195, _ => none)
   game.press("1")
-  game.expect_mark(ada, 331)
+  game.expect_gasp(ada, 331)
 
   game.skip(105, _ => none)
   expect game.row_with("[2]").contains("GASP!")
-  game.expect_mark(bea, none)
-  game.expect_mark(cleo, 321)
+  game.expect_gasp(bea, none)
+  game.expect_gasp(cleo, 321)
 
   game.press("1")
-  game.expect_mark(ada, none)
-  game.expect_mark(cleo, 314)
-}
-
-// The singer and the column of each v, counted from the one that's being sung.
-fn Game.cue_marks(edit self) -> List<(Int, Int)> {
-  screen = Screen.of(@frame())
-  var marks = List<(Int, Int)>()
-  for seat in seats {
-    for column, glyph in screen.lane(seat, 36).char_list() {
-      if glyph == 'v' { marks.push((seat, column)) }
-    }
-  }
-
-  marks
+  game.expect_gasp(ada, none)
+  game.expect_gasp(cleo, 314)
 }
 
 test "a v marks each cue still to come that started a breath, until singing on drops it" {
@@ -178,18 +153,18 @@ test "a v marks each cue still to come that started a breath, until singing on d
   game.press("1")  // Ada is still breathing, so this does nothing.
   game.wait(16)
   game.press("12 ")
-  expect game.cue_marks().is_empty()
+  expect game.marks('v').is_empty()
 
   game.press(left.repeat(2))
-  expect game.cue_marks() == [(ada, 0), (ada, 10), (bea, 10)]
+  expect game.marks('v') == [(ada, 10), (ada, 30), (bea, 30)]
   game.press(".")
-  expect game.cue_marks() == [(ada, 10), (bea, 10)]
+  expect game.marks('v') == [(ada, 30), (bea, 30)]
   game.press("  ")
-  expect game.cue_marks().is_empty()
+  expect game.marks('v').is_empty()
   game.press(left.repeat(2))
-  expect game.cue_marks() == [(ada, 5)]
+  expect game.marks('v') == [(ada, 10)]
   game.press(right.repeat(2))
-  expect game.cue_marks().is_empty()
+  expect game.marks('v').is_empty()
 }
 
 test "a v is drawn over a label, and under a ×, which ignores it" {
@@ -199,6 +174,7 @@ test "a v is drawn over a label, and under a ×, which ignores it" {
   game.skip(124, _ => none)
   game.press("2 {left.repeat(14)}")
   expect game.row_with("Dara").contains("┃━━━━━╭v4━")
-  expect game.cue_marks() == [(dara, 6)]
-  expect Screen.of(game.frame()).lane(bea, 36).char_list().find('×') == 207 / 2 - 70 / 2
+  expect game.marks('v') == [(dara, 82)]
+  expect game.tick_shown() == 70
+  game.expect_gasp(bea, 207)
 }

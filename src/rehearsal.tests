@@ -3,7 +3,6 @@ import extra/term_ui as ui
 import ./app { App, Move }
 import ./chord { Seat }
 import ./fault { Kind }
-import ./forecast
 import ./game { Game, ada, bea, cleo, down, escape, left, piece_question, right }
 import ./hint
 import ./performance { Performance, Signal }
@@ -12,9 +11,6 @@ import ./repertoire { Piece }
 const rehearsal_message = "Singing on from here will be a rehearsal, and sets no best result."
 
 fn by_hint(performance: Performance) -> Seat? { hint.next_cue(performance, ticks_per_key: 10) }
-
-// The screen without its message and key help.
-fn Game.stage(edit self) -> Text { @screen().lines()[..22].join("\n") }
 
 fn Game.says_rehearsal(edit self) -> Bool { @screen().contains("Rehearsal") }
 
@@ -65,7 +61,7 @@ test "an earlier tick is drawn as it was then, and no singer's key or time chang
   var game = Game.singing(:parting_ways, columns: 160)
   var stages = List<Text>()
   for _ in 0..200 {
-    stages.push(game.stage())
+    stages.push(game.above_message())
     game.wait(1)
   }
 
@@ -73,7 +69,7 @@ test "an earlier tick is drawn as it was then, and no singer's key or time chang
   for stage in reverse stages {
     game.press(",123qweasdzxc")
     game.wait(1)
-    expect game.stage() == stage
+    expect game.above_message() == stage
   }
 }
 
@@ -109,7 +105,8 @@ test "Esc asks at any tick, and a rehearsal sets no first result" {
   game.wait(55)
   game.press(" {left.repeat(10)}")
   first_beat = game.screen()
-  expect game.stage() == Game.after_keys("{down}\r").stage() and first_beat.contains("beat 1 ┃")
+  expect game.above_message() == Game.after_keys("{down}\r").above_message()
+    and first_beat.contains("beat 1 ┃")
 
   game.press("{escape.repeat(10)}{right}")
   expect game.screen().contains(piece_question) and game.tick_shown() == 0
@@ -175,7 +172,7 @@ test "all of a rehearsal's stage fits in the smallest window, and a smaller one 
   counts = Kind.all.map(kind => game.app.shown().recording.count(kind))
   expect screen.lines()[0]
     == " The Endless Chord  97%  Rehearsal  ○ {counts[0]} holes  ! {counts[1]} scrambles  ▼ {counts[2]} lurches"
-  expect screen.contains("beat 91 ┃") and screen.lines()[22].trim() == rehearsal_message
+  expect screen.contains("beat 91 ┃") and game.message() == rehearsal_message
   expect game.help().ends_with("Esc menu")
 
   game.session.resize((79, 24))
@@ -206,19 +203,19 @@ test "r opens the stage four beats before the fault, and Esc returns with no que
   expect game.screen().contains("beat 13 ┃") and game.tick_shown() == 120
   expect game.tallies() == "○ 0 holes  ! 0 scrambles  ▼ 0 lurches"
   expect (game.air(ada), game.air(bea), game.air(cleo)) == (380, 280, 480)
-  expect forecast.next_gasps(game.app.shown())[..3] == [some(179), some(167), some(187)]
-  expect game.tick_of('×', "Ada") == 178 and game.tick_of('×', "Cleo") == 186
-  expect game.tick_of('v', "Ada") == 150
-  expect game.stage().replace("Ivo", "").replace("Lev", "").replace("divide", "").count("v") == 1
+  for (seat, tick) in [(ada, 179), (bea, 167), (cleo, 187)] { game.expect_gasp(seat, tick) }
+  expect game.marks('v') == [(ada, 150)]
+  expect game.above_message().replace("Ivo", "").replace("Lev", "").replace("divide", "").count("v")
+    == 1
   expect game.help().ends_with("Esc review") and not game.says_rehearsal()
 
   game.press(right.repeat(3))
   before_cue = game.screen()
   expect not game.row_with("Ada").contains("breath") and game.air(ada) == 200
-  expect game.tick_of('×', "Bea") == 166
+  game.expect_gasp(bea, 167)
   game.press(".")
-  expect game.row_with("Ada").contains("breath") and game.tick_of('v', "Ada") is none
-  expect game.tick_of('×', "Bea") == 160
+  expect game.row_with("Ada").contains("breath") and game.marks('v').is_empty()
+  game.expect_gasp(bea, 160)
   game.press(left)
   expect game.screen() == before_cue and game.tick_shown() == 150
 
@@ -359,8 +356,8 @@ fn unbroken(piece: Piece, typed: [Typed], end: Int) -> Game {
 
 // Expects the same screen, apart from the label, each v, the message and the key help.
 fn Game.expect_same_as(edit self, take other: Game) {
-  expected = other.stage().char_list()
-  drawn = @stage().replace("Rehearsal", "         ").char_list()
+  expected = other.above_message().char_list()
+  drawn = @above_message().replace("Rehearsal", "         ").char_list()
   expect drawn.size == expected.size
   for at, glyph in drawn {
     expect glyph == expected[at] or (glyph == 'v' and expected[at] != '×')

@@ -1,5 +1,15 @@
 // Reads back what was drawn, a cell at a time.
 import extra/tui { Frame, Style }
+import ./chord { Seat }
+import ./roster
+
+// The tests state the layout for themselves, so that they notice if the program's moves.
+
+// The row for a message or a question, in a window of 24 rows. The key help is below it.
+pub const message_row = 22
+
+// The lanes' first column, which is the one that's being sung. Each column is two ticks.
+pub const lane_column = 36
 
 pub data Cell { glyph: Char = ' ', style: Style = Style {} }
 pub data Screen { rows: List<List<Cell>> }
@@ -29,6 +39,11 @@ pub fn Screen.find_row(self, text: Str) -> Int {
   }
 
   panic("no row has {text}")
+}
+
+// A singer's line of the score, from the column that's being sung.
+pub fn Screen.lane(self, seat: Seat) -> Text {
+  @text_at(lane_column, @find_row("[{roster.keys[seat]}]"))
 }
 
 // The rows of a volume chart, from `top` to just before `bottom`. It's full at ff.

@@ -8,6 +8,7 @@ import ./game {
 import ./hint
 import ./paint
 import ./repertoire { Piece }
+import ./screen { message_row }
 
 test "nothing happens before the start, or during a pause" {
   var game = Game.on_stage()
@@ -319,8 +320,8 @@ test "Esc asks before it leaves a review, and n goes back to the same fault" {
   expect review.contains("Fault 3 of 24") and review.contains("58% clean in 0 breaths")
 
   game.press(escape.repeat(each(1, 10)))
-  expect game.screen().lines()[22].trim() == review_question and game.help() == "y leave   n stay"
-  expect game.screen().lines()[..22] == review.lines()[..22]
+  expect game.message() == review_question and game.help() == "y leave   n stay"
+  expect game.screen().lines()[..message_row] == review.lines()[..message_row]
   game.press(each("n", "N"))
   expect game.screen() == review and game.app == app
 

@@ -5,7 +5,7 @@ import ./fault { faults_in }
 import ./game { Game }
 import ./performance { Performance }
 import ./repertoire { Piece }
-import ./screen { Bars, Screen }
+import ./screen { Bars, Screen, lane_column }
 
 // This goes straight down the choir, which causes every kind of fault.
 fn careless_cue(performance: Performance) -> Seat? {
@@ -41,15 +41,16 @@ test "on the stage, the written volume scrolls in and what was sung scrolls out"
     screen = Screen.of(game.frame())
     bars = Bars { top: 1, bottom: screen.find_row("Sopranos") }
     performance = game.app.performance
-    now = performance.now() / 2 * 2  // A column is two ticks, and the line is in column 35.
+    now = performance.now() / 2 * 2  // A column is two ticks.
 
-    for column in 36..columns {
-      level = performance.score.chords.get(now + 2 * (column - 36))?.level else 0
+    for column in lane_column..columns {
+      level = performance.score.chords.get(now + 2 * (column - lane_column))?.level else 0
       expect bars.height_at(screen, column) == bars.height_for(12 * level)
     }
 
-    for column in 1..35 {
-      tick = now - 2 * (35 - column)
+    line_column = lane_column - 1
+    for column in 1..line_column {
+      tick = now - 2 * (line_column - column)
       if tick < 0 {
         expect bars.height_at(screen, column) == 0
       } else {
