@@ -178,3 +178,18 @@ test "a v is drawn over a label, and under a ×, which ignores it" {
   expect game.tick_shown() == 70
   game.expect_gasp(bea, 207)
 }
+
+test "the score scrolls toward the singers, and shows where their air will run out" {
+  var game = Game.on_stage()
+  game.press(" ")
+  game.wait(70)
+  expect game.row_with("Dara").contains("╭E4┃━━━━━╭F4━")
+  game.wait(10)
+  expect game.row_with("Dara").contains("╭F4┃━")
+
+  // Bea's 1,000 units last for 207 ticks.
+  game.wait(120)
+  expect game.row_with("Bea").contains("┃━━━×╌")
+  game.wait(7)
+  expect game.row_with("Bea").contains("GASP!")
+}

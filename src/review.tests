@@ -1,6 +1,8 @@
+import extra/term_ui as ui
+import ./chord { Seat }
 import ./conductor
 import ./fault { faults_in }
-import ./game { Game, down }
+import ./game { Game, down, left, right, up }
 import ./repertoire { Piece }
 import ./screen { Screen }
 
@@ -32,11 +34,14 @@ test "the tallies count each fault at the tick when it began" {
 }
 
 test "the verdict tells a hole from a lurch, and either from a flawless performance" {
-  (cues, words) =
-    each(("", "Seamless."), ("1qaz", "Very nearly seamless."), ("123", "the chord broke"))
+  (cues, holes, words) = each(
+    ("", "0 holes", "Seamless."),
+    ("1qaz", "0 holes", "Very nearly seamless."),
+    ("123", "1 hole", "the chord broke"),
+  )
   var game = Game.after_keys("\r {cues}")
   game.finish(conductor.next_cue)
-  expect game.row_with("% clean").contains(words)
+  expect game.row_with("% clean").contains(words) and game.screen().contains("○ {holes} ")
 }
 
 test "just the selected incident's marks are highlighted" {
@@ -64,4 +69,77 @@ test "the axes name each volume, and every eighth beat" {
   expect labels == ["ff", "f", "mf", "", "mp", "p", "", "pp", "", ""]
   beats = ["1", "9", "17", "25"].map(beat => beat.pad_end(16)).join("")
   expect game.row_with("      beat") == "      beat {beats}33"
+}
+
+test "a flawless performance has nothing to look at" {
+  var game = Game.on_stage()
+  game.finish(conductor.next_cue)
+  game.press(down)
+  expect game.screen().contains("100% clean") and game.screen().contains("No holes")
+}
+
+test "the review steps through every incident" {
+  var game = Game.on_stage()
+  game.finish(_ => none)
+  expect game.row_with("beat 21").contains("Scramble on C5: Ada, Bea gasped")
+
+  incidents = game.app.performance.recording.incidents
+  for index, incident in incidents {
+    expect game.screen().contains("Fault {index + 1} of {incidents.size}")
+    highlighted = ui.highlighted_text(game.frame()).lower_ascii()
+    expect highlighted.contains(paint.fault_mark(incident.fault.kind()))
+    expect highlighted.contains("{incident.start / 10 + 1}  {incident.fault.kind().name}")
+    game.press(down)
+  }
+
+  expect game.app.phase == :review(0)
+  game.press(up)
+  expect game.app.phase == :review(incidents.size - 1)
+}
+
+test "left and right step through the review too" {
+  var game = Game.on_stage()
+  game.finish(_ => none)
+  game.press("{right}{right}{left}")
+  expect game.app.phase == :review(1)
+}
+
+test "late cues leave the review alone, and Enter starts afresh" {
+  var game = Game.on_stage()
+  start = game.screen()
+  game.finish(_ => none)
+  game.press("123qweasdzxc ")
+  expect game.app.phase == :review(0) and not game.session.has_quit()
+  game.press("\r")
+  expect game.screen() == start
+}
+
+test "a column is marked just if a fault happened in it, at any size" (
+  cues: List<Seat?>,
+  wider: u8,
+  taller: u8,
+) {
+  columns = 80 + 2 * Int(wider)
+  var game = Game.on_stage()
+  game.session.resize((columns, 24 + Int(taller) / 8))
+  game.finish(performance => if cues.is_empty() {
+    none
+  } else {
+    cues[performance.now() / 3 % cues.size]
+  })
+
+  samples = game.app.performance.recording.samples
+  faults = samples.map(faults_in)
+  width = columns - 12
+  for kind in Kind.all {
+    label = kind.plural.pad_start(10)
+    row = game.screen().lines().first_where(line => line.starts_with(label)) else panic("no row")
+    cells = row.pad_end(columns).char_list()
+    for column in 0..width {
+      start = column * samples.size / width
+      shown = faults[start..max((column + 1) * samples.size / width, start + 1)]
+      has_fault = shown.any(found => found.any(fault => fault.kind() == kind))
+      expect "{cells[11 + column]}" == if has_fault { paint.fault_mark(kind) } else { " " }
+    }
+  }
 }

@@ -96,3 +96,14 @@ test "the cover that's shown is just the extra air that the notes beside it go o
     }
   }
 }
+
+test "gauges drain, and show who is covering" {
+  var game = Game.on_stage()
+  expect game.row_with("Bea").count("▆") == 10
+  game.press(" ")
+  game.wait(50)
+  expect game.row_with("Bea").count("▆") == 8
+  game.press("1")
+  game.wait(3)
+  expect game.row_with("Bea").contains("+2") and not game.row_with("Dara").contains("+")
+}

@@ -40,3 +40,24 @@ test "the stage gives its beat, while singing, in a pause and during a question"
   game.press(each("", " ", " {escape}"))
   expect game.screen().contains("beat {beat} ┃")
 }
+
+test "a swell is announced above the score" {
+  var game = Game.on_stage()
+  game.press(" ")
+  game.wait(76)
+  expect game.row_with("Sopranos").contains("┃  swell to p")
+}
+
+test "a fault is counted and explained as it happens, and then the message clears" {
+  (keys, tally, message) = each(
+    ("123", "1 hole ", "Hole in C5: Ada, Bea, Cleo breathed"),
+    ("qe", "1 scramble ", "Scramble on E4: Dara, Fay breathed"),
+    ("1qaz", "1 lurch", "Lurch to 83% volume, with 4 singers away"),
+  )
+  var game = Game.on_stage()
+  game.press(" {keys}")
+  game.wait(5)
+  expect game.row_with("First Breath").contains(tally) and game.screen().contains(message)
+  game.wait(30)
+  expect game.row_with("First Breath").contains(tally) and not game.screen().contains(message)
+}

@@ -1,12 +1,9 @@
-// These tests play the game through its keys and its screen, with no terminal.
-import ./chord { Seat }
+// These tests are of the keys, the tempo and the window. Each screen's tests are beside its module.
 import ./conductor
-import ./fault { Kind, faults_in }
 import ./game {
   Game, down, escape, left, piece_question, quit_question, review_question, right, up,
 }
 import ./hint
-import ./paint
 import ./repertoire { Piece }
 import ./screen { message_row }
 
@@ -40,32 +37,6 @@ test "Alt with a letter or a digit, other than O, counts as Esc and then that ke
   expect together.app == apart.app
 }
 
-test "gauges drain, and show who is covering" {
-  var game = Game.on_stage()
-  expect game.row_with("Bea").count("▆") == 10
-  game.press(" ")
-  game.wait(50)
-  expect game.row_with("Bea").count("▆") == 8
-  game.press("1")
-  game.wait(3)
-  expect game.row_with("Bea").contains("+2") and not game.row_with("Dara").contains("+")
-}
-
-test "the score scrolls toward the singers, and shows where their air will run out" {
-  var game = Game.on_stage()
-  game.press(" ")
-  game.wait(70)
-  expect game.row_with("Dara").contains("╭E4┃━━━━━╭F4━")
-  game.wait(10)
-  expect game.row_with("Dara").contains("╭F4┃━")
-
-  // Bea's 1,000 units last for 207 ticks.
-  game.wait(120)
-  expect game.row_with("Bea").contains("┃━━━×╌")
-  game.wait(7)
-  expect game.row_with("Bea").contains("GASP!")
-}
-
 test "a window that's too small pauses the piece" {
   var game = Game.on_stage()
   game.press(" ")
@@ -75,93 +46,6 @@ test "a window that's too small pauses the piece" {
   game.session.resize((80, 24))
   game.wait(3)
   expect game.app.phase == :waiting and game.app.performance.now() == 0
-}
-
-test "a swell is announced above the score" {
-  var game = Game.on_stage()
-  game.press(" ")
-  game.wait(76)
-  expect game.row_with("Sopranos").contains("┃  swell to p")
-}
-
-test "a fault is counted and explained as it happens, and then the message clears" {
-  (keys, tally, message) = each(
-    ("123", "1 hole ", "Hole in C5: Ada, Bea, Cleo breathed"),
-    ("qe", "1 scramble ", "Scramble on E4: Dara, Fay breathed"),
-    ("1qaz", "1 lurch", "Lurch to 83% volume, with 4 singers away"),
-  )
-  var game = Game.on_stage()
-  game.press(" {keys}")
-  game.wait(5)
-  expect game.row_with("First Breath").contains(tally) and game.screen().contains(message)
-  game.wait(30)
-  expect game.row_with("First Breath").contains(tally) and not game.screen().contains(message)
-}
-
-test "a flawless performance has nothing to look at" {
-  var game = Game.on_stage()
-  game.finish(conductor.next_cue)
-  game.press(down)
-  expect game.screen().contains("100% clean") and game.screen().contains("No holes")
-}
-
-test "the review steps through every incident" {
-  var game = Game.on_stage()
-  game.finish(_ => none)
-  expect game.row_with("beat 21").contains("Scramble on C5: Ada, Bea gasped")
-
-  incidents = game.app.performance.recording.incidents
-  for index, incident in incidents {
-    expect game.screen().contains("Fault {index + 1} of {incidents.size}")
-    highlighted = ui.highlighted_text(game.frame()).lower_ascii()
-    expect highlighted.contains(paint.fault_mark(incident.fault.kind()))
-    expect highlighted.contains("{incident.start / 10 + 1}  {incident.fault.kind().name}")
-    game.press(down)
-  }
-
-  expect game.app.phase == :review(0)
-  game.press(up)
-  expect game.app.phase == :review(incidents.size - 1)
-}
-
-test "late cues leave the review alone, and Enter starts afresh" {
-  var game = Game.on_stage()
-  start = game.screen()
-  game.finish(_ => none)
-  game.press("123qweasdzxc ")
-  expect game.app.phase == :review(0) and not game.session.has_quit()
-  game.press("\r")
-  expect game.screen() == start
-}
-
-test "a column is marked just if a fault happened in it, at any size" (
-  cues: List<Seat?>,
-  wider: u8,
-  taller: u8,
-) {
-  columns = 80 + 2 * Int(wider)
-  var game = Game.on_stage()
-  game.session.resize((columns, 24 + Int(taller) / 8))
-  game.finish(performance => if cues.is_empty() {
-    none
-  } else {
-    cues[performance.now() / 3 % cues.size]
-  })
-
-  samples = game.app.performance.recording.samples
-  faults = samples.map(faults_in)
-  width = columns - 12
-  for kind in Kind.all {
-    label = kind.plural.pad_start(10)
-    row = game.screen().lines().first_where(line => line.starts_with(label)) else panic("no row")
-    cells = row.pad_end(columns).char_list()
-    for column in 0..width {
-      start = column * samples.size / width
-      shown = faults[start..max((column + 1) * samples.size / width, start + 1)]
-      has_fault = shown.any(found => found.any(fault => fault.kind() == kind))
-      expect "{cells[11 + column]}" == if has_fault { paint.fault_mark(kind) } else { " " }
-    }
-  }
 }
 
 test "any piece can be chosen, and sung flawlessly by its keys" {
@@ -176,12 +60,6 @@ test "any piece can be chosen, and sung flawlessly by its keys" {
 
   expect game.row_with(piece.title).ends_with("○ 0 holes  ! 0 scrambles  ▼ 0 lurches")
   expect game.row_with("Seamless").contains("100% clean")
-}
-
-test "First Breath's whole hint shows in the smallest window, on the menu and on the stage" {
-  var game = Game.after_keys(each("", "\r"))
-  expect game.row_with("Three to a note").trim()
-    == "Three to a note. Keep going round 1 q a z 2 w s x 3 e d c, one key a second."
 }
 
 test "following First Breath's hint is flawless at every tempo" {
@@ -204,35 +82,6 @@ test "the tempo sets how many ticks pass in 2.4 seconds" {
   }
 
   expect game.app.performance.now() == ticks
-}
-
-test "the menu keeps the best result for each piece and tempo" {
-  var game = Game.on_stage()
-  game.finish(conductor.next_cue)
-  game.press("\r")
-  game.finish(_ => none)
-  game.press("{escape}y")
-  expect game.row_with("First Breath").contains("best: 100%") and game.screen().count("best") == 1
-  game.press(right)
-  expect not game.screen().contains("best")
-}
-
-test "a cleaner result replaces the best, and so does one as clean with fewer breaths" {
-  var game = Game.on_stage()
-  game.finish(_ => none)
-  game.press("{escape}y")
-  expect game.row_with("First Breath").ends_with("% clean in 0 breaths")
-
-  game.press("\r 1")  // Ada's lungs are full, so this breath is wasted.
-  game.finish(conductor.next_cue)
-  breaths = game.app.performance.breaths()
-  game.press("{escape}y")
-  expect game.row_with("First Breath").ends_with("best: 100% clean in {breaths} breaths")
-
-  game.press("\r")
-  game.finish(conductor.next_cue)
-  game.press("{escape}y")
-  expect game.row_with("First Breath").ends_with("best: 100% clean in {breaths - 1} breaths")
 }
 
 test "before the first tick, Esc pauses, then leaves the piece, and then quits" {
@@ -429,33 +278,8 @@ test "no keys or window sizes can crash the game" (actions: List<Action>) {
   }
 }
 
-test "the verdict owns up to a single hole" {
-  var game = Game.after_keys("\r 123")
-  game.finish(conductor.next_cue)
-  expect game.screen().contains("1 hole ") and game.screen().contains("the chord broke")
-}
-
-test "the arrows go round the pieces and tempos, and the menu highlights the choice" {
-  (keys, piece, tempo) = each(
-    ("", "First Breath", "steady"),
-    ("{down}{right}", "Tides", "brisk"),
-    ("{up}{left}", "The Endless Chord", "slow"),
-    ("{up}{down}{left}{left}", "First Breath", "brisk"),
-  )
-  var game = Game.after_keys(keys)
-  highlighted = ui.highlighted_text(game.frame())
-  expect highlighted.lines().map(line => line.trim()) == [piece, tempo]
-}
-
 test "Space or Enter takes the stage, and either starts the singing" {
   expect Game.after_keys(each(" ", "\r") + each(" ", "\r")).app.phase == :singing
-}
-
-test "left and right step through the review too" {
-  var game = Game.on_stage()
-  game.finish(_ => none)
-  game.press("{right}{right}{left}")
-  expect game.app.phase == :review(1)
 }
 
 test "Esc, y and n do nothing in a window that's too small, and a question waits" {
@@ -468,12 +292,4 @@ test "Esc, y and n do nothing in a window that's too small, and a question waits
   expect game.screen().contains("press Ctrl-C to quit") and not game.session.has_quit()
   game.session.resize((80, 24))
   expect game.screen() == before
-}
-
-test "a result goes to the piece and tempo that were sung, whatever is chosen along the way" {
-  var game = Game.after_keys("\r{down}{right} {down}{right} {down}{right}")
-  game.app.select_piece(1)
-  game.app.select_tempo(1)
-  game.finish(_ => none)
-  expect game.app.best.keys() == [(:first_breath, :steady)]
 }
