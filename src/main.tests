@@ -144,6 +144,29 @@ test "Space sings on after Ctrl-Z and fg, and the piece still sets a best result
   expect not game.app.performance.is_rehearsal and game.app.best.has((:first_breath, :steady))
 }
 
+test "after Ctrl-Z and fg, a rehearsal is paused, and still leads back to its review" {
+  run_as_written()
+  var game = Game.singing(:first_breath)
+  game.finish(_ => none)
+  game.press(down.repeat(2))
+  review = game.screen()
+  expect review.contains("Fault 3 of 24")
+
+  game.press("r ")
+  game.sing_to(184)
+  Stdin.after(10ms, ctrl_z)
+  Stdin.after(5s, "\x03")
+  _ = run_on_screen(edit game.app)
+  expect times_suspended() == 1 and game.tick_shown() == 184 and last_screen() == game.screen()
+  expect game.screen().contains("Rehearsal") and game.screen().contains("beat 19 ┃")
+  expect game.message() == "Paused." and game.help().ends_with("Esc review")
+
+  game.press(escape)
+  expect game.message() == piece_question
+  game.press("y")
+  expect game.screen() == review
+}
+
 // Runs the real program on from this game, suspends it, and leaves it alone for a while after fg.
 // It has to be just as they left it, but paused as by Space if the choir was singing.
 fn expect_to_wait_for_player(take game: Game) {

@@ -56,3 +56,14 @@ test "a result goes to the piece and tempo that were sung, whatever is chosen al
   game.finish(_ => none)
   expect game.app.best.keys() == [(:first_breath, :steady)]
 }
+
+test "the menu explains each fault, and its keys" {
+  var game = Game.after_keys("")
+  (mark, meaning) = each(
+    ("○ hole", "Nobody is singing one of the notes."),
+    ("! scramble", "Someone gasps, or over half of a note's singers are away."),
+    ("▼ lurch", "The whole chord sags, as when several breaths start together."),
+  )
+  expect game.row_with(mark).trim().trim_prefix(mark).trim() == meaning
+  expect game.help() == "↑↓ piece   ←→ tempo   Enter take the stage   Esc quit"
+}

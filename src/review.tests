@@ -3,6 +3,7 @@ import ./chord { Seat }
 import ./conductor
 import ./fault { faults_in }
 import ./game { Game, down, left, right, up }
+import ./hint
 import ./repertoire { Piece }
 import ./screen { Screen }
 
@@ -142,4 +143,48 @@ test "a column is marked just if a fault happened in it, at any size" (
       expect "{cells[11 + column]}" == if has_fault { paint.fault_mark(kind) } else { " " }
     }
   }
+}
+
+test "with holes, the verdict goes by how clean the rest was" {
+  (piece, summary, words) = each(
+    (Piece.first_breath, "58% clean in 0 breaths", "The front row looks worried."),
+    (Piece.tides, "35% clean in 0 breaths", "More breath than chord."),
+  )
+  var game = Game.singing(piece)
+  game.finish(_ => none)
+  expect game.row_with(summary).trim().trim_prefix(summary).trim() == words
+}
+
+// The faults that the review lists, from the top of its page.
+fn Game.listed(edit self) -> List<Text> {
+  screen = @screen()
+  screen.lines()
+    .filter(line => line.contains(" beat ") and not line.starts_with("  "))
+    .map(line => "{line.trim()}")
+}
+
+test "going round too slowly holds every note, but the seams show" {
+  var game = Game.singing(:first_breath)
+  game.finish(performance => hint.next_cue(performance, ticks_per_key: 14))
+  summary = "93% clean in 25 breaths"
+  expect game.row_with(summary).trim().trim_prefix(summary).trim()
+    == "Every note held, but the seams showed."
+  expect game.listed() == ["! beat 34  Scramble on C5: Ada gasped"]
+}
+
+test "the list turns a page at a time, and goes round from the first fault to the last" {
+  var game = Game.singing(:first_breath)
+  game.finish(_ => none)
+  var tall = copy game
+  tall.session.resize((80, 60))
+  faults = tall.listed()
+  expect faults.size == 24
+
+  game.press(down.repeat(5))
+  expect game.listed() == faults[..6]
+  game.press(down)
+  expect game.listed() == faults[6..12]
+  expect faults[6] == "○ beat 23  Hole in B4: Ada, Bea, Cleo gasped"
+  game.press(up.repeat(7))
+  expect game.screen().contains("Fault 24 of 24") and game.listed() == faults[18..]
 }

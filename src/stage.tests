@@ -61,3 +61,22 @@ test "a fault is counted and explained as it happens, and then the message clear
   game.wait(30)
   expect game.row_with("First Breath").contains(tally) and not game.screen().contains(message)
 }
+
+test "a fault is explained once it has been sung, and names each singer as they join it" {
+  (tick, message) = each(
+    (207, ""),
+    (208, "Scramble on C5: Bea gasped"),
+    (219, "Scramble on C5: Bea gasped"),
+    (220, "Scramble on C5: Ada, Bea gasped"),
+  )
+  var game = Game.singing(:first_breath)
+  game.sing_to(tick)
+  expect game.message() == message
+}
+
+test "a lurch is explained by its worst tick so far" {
+  var game = Game.played(:endless_chord, [(20, "123q"), (21, "we")])
+  expect game.message() == "Lurch to 77% volume, with 4 singers away"
+  game.sing_to(each(22, 25))
+  expect game.message() == "Lurch to 66% volume, with 6 singers away"
+}
