@@ -4,10 +4,10 @@ import ./performance { Cue, Performance, Rating, has_brought_in, is_cued, is_one
 import ./repertoire { Piece }
 import ./score { ticks_per_beat }
 
-// The choir is `waiting` before the first beat, and during a pause.
+// The stage opens `paused`, before the first beat.
 pub type Phase =
   | menu
-  | waiting
+  | paused
   | singing
   | review(selected: Size)
   | asking_to_leave
@@ -28,7 +28,7 @@ pub table Tempo | tick: Duration {
 }
 
 // A review to return to, and the incident that was selected in it.
-pub data Review { performance: Performance, selected: Size }
+pub data ReturnPoint { performance: Performance, selected: Size }
 
 // How many beats before a fault its rehearsal opens.
 const lead_in_beats = 4
@@ -46,13 +46,13 @@ pub type App {
   pub readonly has_sung: Bool = false,
 
   // This is none if they came to the stage for a fresh performance.
-  pub readonly came_from: Review? = none,
+  pub readonly came_from: ReturnPoint? = none,
   pub readonly best: Map<(Piece, Tempo), Rating> = Map(),
 }
   claim match @phase {
     :menu | :asking_to_quit => true
     :singing => not @performance.is_over()
-    :waiting | :asking_to_leave => not @shown().is_over()
+    :paused | :asking_to_leave => not @shown().is_over()
     :review(selected) | :asking_to_leave_review(selected) => can_review(@performance, selected)
   }
 
@@ -97,7 +97,7 @@ pub type App {
 
   // What they look back at is this very performance, as it was.
   claim if @earlier is some(earlier) {
-    @phase is :waiting | :asking_to_leave
+    @phase is :paused | :asking_to_leave
       and earlier.is_earlier_in(@performance)
       and earlier.now() < @performance.now()
   }
@@ -127,7 +127,7 @@ spec fn can_review(performance: Performance, selected: Size) -> Bool {
   performance.is_over() and selected < max(performance.recording.incidents.size, 1)
 }
 
-spec fn App.is_on_stage(self) -> Bool { @phase is :waiting | :singing | :asking_to_leave }
+spec fn App.is_on_stage(self) -> Bool { @phase is :paused | :singing | :asking_to_leave }
 
 spec fn App.is_under_way(self) -> Bool { @is_on_stage() and @has_sung }
 
@@ -185,9 +185,9 @@ pub fn App.escape(edit self) -> Outcome {
   // Quitting would lose the piece and the results, so Esc does it just if there are neither.
   claim (result == :quit) == (old @phase == :menu and (old @best).is_empty())
   claim match old @phase {
-    :singing => @phase == :waiting
-    :waiting if (old self).is_under_way() => @phase == :asking_to_leave
-    :waiting => has_left(old self, self)
+    :singing => @phase == :paused
+    :paused if (old self).is_under_way() => @phase == :asking_to_leave
+    :paused => has_left(old self, self)
     :review(selected) => @phase == :asking_to_leave_review(selected)
     :menu => result == :quit or @phase == :asking_to_quit
     :asking_to_leave | :asking_to_leave_review(_) | :asking_to_quit => @phase == old @phase
@@ -196,9 +196,9 @@ pub fn App.escape(edit self) -> Outcome {
   claim if @is_on_stage() { @earlier == old @earlier }
 
   match @phase {
-    :singing => @phase = :waiting
-    :waiting if @has_sung => @phase = :asking_to_leave
-    :waiting => @leave_stage()
+    :singing => @phase = :paused
+    :paused if @has_sung => @phase = :asking_to_leave
+    :paused => @leave_stage()
     :review(selected) => @phase = :asking_to_leave_review(selected)
     :menu if @best.is_empty() => return :quit
     :menu => @phase = :asking_to_quit
@@ -223,7 +223,7 @@ pub fn App.answer_yes(edit self) -> Outcome {
 
 pub fn App.answer_no(edit self) {
   claim match old @phase {
-    :asking_to_leave => @phase == :waiting
+    :asking_to_leave => @phase == :paused
     :asking_to_leave_review(selected) => @phase == :review(selected)
     :asking_to_quit => @phase == :menu
     else => @phase == old @phase
@@ -231,13 +231,13 @@ pub fn App.answer_no(edit self) {
 
   claim @earlier == old @earlier
 
-  if @phase == :asking_to_leave { @phase = :waiting }
+  if @phase == :asking_to_leave { @phase = :paused }
   if @phase is :asking_to_leave_review(selected) { @phase = :review(selected) }
   if @phase == :asking_to_quit { @phase = :menu }
 }
 
 fn App.leave_stage(edit self) {
-  require @phase is :waiting | :asking_to_leave
+  require @phase is :paused | :asking_to_leave
 
   @earlier = none
   @has_sung = false
@@ -252,19 +252,19 @@ fn App.leave_stage(edit self) {
 // Readies a rested choir at the start of the piece.
 pub fn App.take_stage(edit self) {
   require @phase is :menu | :review(_)
-  claim @phase == :waiting and @performance.is_fresh() and @earlier is none and @came_from is none
+  claim @phase == :paused and @performance.is_fresh() and @earlier is none and @came_from is none
 
   @performance = Performance.new(@piece.score())
-  @phase = :waiting
+  @phase = :paused
 }
 
 // Opens the stage from the review, a few beats before the selected incident.
 pub fn App.revisit_incident(edit self) {
   claim if old @phase is :review(index) {
     beat = (@performance.recording.incidents.get(index)?.start else 0) / 10 + 1
-    @phase == :waiting
+    @phase == :paused
       and @shown().now() == (if beat > 4 { 10 * (beat - 5) } else { 0 })
-      and @came_from == Review { performance: old @performance, selected: index }
+      and @came_from == ReturnPoint { performance: old @performance, selected: index }
   } else {
     identical(self, old self)
   }
@@ -272,16 +272,16 @@ pub fn App.revisit_incident(edit self) {
   :review(selected) = @phase else return
   start = @performance.recording.incidents.get(selected)?.start else 0
   @earlier = @performance.back_to(max(start / ticks_per_beat - lead_in_beats, 0) * ticks_per_beat)
-  @came_from = Review { performance: @performance, selected }
-  @phase = :waiting
+  @came_from = ReturnPoint { performance: @performance, selected }
+  @phase = :paused
 }
 
 pub fn App.look(edit self, move: Move) {
   // Looking changes nothing but which tick is shown.
   claim identical(self, App { ..old self, earlier: @earlier })
-  claim if @phase != :waiting { @earlier == old @earlier }
+  claim if @phase != :paused { @earlier == old @earlier }
 
-  claim if @phase == :waiting {
+  claim if @phase == :paused {
     from = (old self).shown().now()
     last = if @performance.is_over() { @performance.now() - 1 } else { @performance.now() }
     @shown().now() == match move {
@@ -292,7 +292,7 @@ pub fn App.look(edit self, move: Move) {
     }
   }
 
-  if @phase != :waiting { return }
+  if @phase != :paused { return }
 
   // The stage needs a tick to sing, so it can't show the very end of a finished piece.
   furthest = min(@performance.now(), @performance.score.length() - 1)
@@ -311,19 +311,19 @@ fn destination(move: Move, from: Size) -> Int {
 
 // Sings on from the tick that's shown, and drops all that came after it.
 pub fn App.resume(edit self) {
-  claim if old @phase == :waiting {
+  claim if old @phase == :paused {
     @phase == :singing and @performance == (old self).shown()
   } else {
     identical(self, old self)
   }
 
-  if @phase != :waiting { return }
+  if @phase != :paused { return }
   if @earlier.take() is some(earlier) { @performance = earlier }
   @phase = :singing
 }
 
 pub fn App.pause(edit self) {
-  if @phase == :singing { @phase = :waiting }
+  if @phase == :singing { @phase = :paused }
 }
 
 pub fn App.cue(edit self, seat: Seat) {

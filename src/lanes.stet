@@ -14,7 +14,7 @@ pub const now_column = 36
 
 const note_column = 32
 const note_colors: [u8; 8] = [75, 141, 79, 211, 253, 150, 176, 37]
-const cue_style = Style { color: :numbered(117), bold: true }
+const cue_style = Style { ..paint.breath, bold: true }
 
 pub fn column_of(tick: Size, now: Size) -> Int {
   now_column + tick / ticks_per_column - now / ticks_per_column

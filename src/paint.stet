@@ -11,6 +11,9 @@ pub const good = Style { color: :numbered(72) }
 pub const warning = Style { color: :numbered(214), bold: true }
 pub const alarm = Style { color: :numbered(196), bold: true }
 
+// A breath is pale blue in a gauge and at its `v`, so it can't be taken for a warning or a fault.
+pub const breath = Style { color: :numbered(117) }
+
 // Lists keys and what they do, on the last row.
 pub fn key_help(edit frame: Frame, keys: [(Str, Str)]) {
   frame.put(0, frame.rows - 1, " ", plain)

@@ -32,7 +32,7 @@ fn in_menu_with_a_result() -> Game {
 
 test "before the first tick, Esc pauses, then leaves the piece, and then quits" {
   var game = Game.after_keys("\r {escape}")
-  expect game.app.phase == :waiting
+  expect game.app.phase == :paused
   game.press(escape)
   expect game.app.phase == :menu and game.app.best.is_empty() and not game.session.has_quit()
   game.press(escape)

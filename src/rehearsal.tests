@@ -307,7 +307,7 @@ test "r opens at tick 0 after a flawless performance" {
   game.finish(by_hint)
   expect game.help() == "↑↓ look at each fault   r rehearse   Enter sing it again   Esc menu"
   game.press("r")
-  expect game.app.phase == :waiting and game.tick_shown() == 0
+  expect game.app.phase == :paused and game.tick_shown() == 0
 }
 
 test "a fresh performance from a review leads back to the menu" {

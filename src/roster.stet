@@ -19,6 +19,11 @@ const status_column = 25
 
 const air_per_cell = 100
 
+// At mf, low air lasts for four beats and very low air for two. The first warning leaves time to
+// wait for a neighbor's whole breath, and the second hardly does.
+const low_air = 400
+const very_low_air = 200
+
 // A full cell is short of the row's height, so that neighboring gauges don't touch.
 const cell_steps = 6
 const cell_fills: [Str; 7] = ["·", "▁", "▂", "▃", "▄", "▅", "▆"]
@@ -31,8 +36,9 @@ pub fn draw(edit frame: Frame, top: Int, choir: Choir, chord: Chord) {
     frame.put(1, top + index * (section_size + 1), section, paint.faint)
   }
 
-  var rehearsal = copy choir
-  voices = rehearsal.sing(chord).voices
+  // A copy sings the next tick, to find the cover that each singer is about to give.
+  var preview = copy choir
+  voices = preview.sing(chord).voices
   for seat in seats {
     singer = choir.singers[seat]
     row = top + row_of(seat)
@@ -45,13 +51,13 @@ pub fn draw(edit frame: Frame, top: Int, choir: Choir, chord: Chord) {
   }
 }
 
-fn is_low(singer: Singer) -> Bool { singer.is_singing() and singer.air < 400 }
+fn is_low(singer: Singer) -> Bool { singer.is_singing() and singer.air < low_air }
 
 fn style_of(singer: Singer) -> Style {
   match singer.activity {
     :gasping(_) => paint.alarm
-    :breathing(_) => Style { color: :numbered(117) }
-    :singing(_) if singer.air < 200 => paint.alarm
+    :breathing(_) => paint.breath
+    :singing(_) if singer.air < very_low_air => paint.alarm
     :singing(_) => if is_low(singer) { paint.warning } else { paint.good }
   }
 }

@@ -37,7 +37,7 @@ pub fn draw(edit frame: Frame, app: App) {
   if app.phase == :asking_to_leave {
     frame.put(1, message_row, "Leave this piece?", paint.warning)
     paint.key_help(edit frame, [("y", "leave"), ("n", "stay")])
-  } else if app.phase == :waiting {
+  } else if app.phase == :paused {
     draw_pause(edit frame, message_row, app)
   } else {
     draw_alert(edit frame, message_row, performance.recording)

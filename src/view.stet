@@ -30,7 +30,7 @@ pub fn show(edit app: App) {
 
     match app.phase {
       :menu => menu_keys(edit app)
-      :waiting => waiting_keys(edit app)
+      :paused => paused_keys(edit app)
       :singing => singing_keys(edit app)
       :review(_) => review_keys(edit app)
       :asking_to_leave | :asking_to_leave_review(_) | :asking_to_quit => question_keys(edit app)
@@ -40,7 +40,7 @@ pub fn show(edit app: App) {
 
     ui.canvas((edit frame) => match app.phase {
       :menu | :asking_to_quit => menu.draw(edit frame, app)
-      :waiting | :singing | :asking_to_leave => stage.draw(edit frame, app)
+      :paused | :singing | :asking_to_leave => stage.draw(edit frame, app)
       :review(selected) | :asking_to_leave_review(selected) =>
         review.draw(edit frame, app, selected)
     })
@@ -55,7 +55,7 @@ fn menu_keys(edit app: App) {
   if ui.is_pressed(:enter) or ui.is_pressed(:char(' ')) { app.take_stage() }
 }
 
-fn waiting_keys(edit app: App) {
+fn paused_keys(edit app: App) {
   if ui.is_pressed(:char(' ')) or ui.is_pressed(:enter) { app.resume() }
   if ui.is_pressed(:left) { app.look(:beat_back) }
   if ui.is_pressed(:right) { app.look(:beat_on) }

@@ -33,7 +33,7 @@ test "a window that's too small pauses the piece" {
   game.wait(3)
   game.session.resize((80, 24))
   game.wait(3)
-  expect game.app.phase == :waiting and game.app.performance.now() == 0
+  expect game.app.phase == :paused and game.app.performance.now() == 0
 }
 
 test "any piece can be chosen, and sung flawlessly by its keys" {

@@ -17,6 +17,10 @@ fn Chart.height(self, volume: Int) -> Int { (volume * @rows * 8).ceil_div(loudes
 // The row that holds the top of a volume's bar.
 pub fn Chart.row_of(self, volume: Int) -> Int { @top + @rows - @height(volume).ceil_div(8) }
 
+// The highest row that a volume's bar fills at least half of. Shading takes whole cells, so by
+// `row_of` it could overstate the volume by nearly a row.
+fn Chart.nearest_row(self, volume: Int) -> Int { @top + @rows - (@height(volume) + 4) / 8 }
+
 pub fn Chart.draw_bar(self, edit frame: Frame, column: Int, volume: Int, style: Style) {
   for row in @row_of(volume)..@top + @rows {
     below = (@top + @rows - 1 - row) * 8
@@ -39,7 +43,7 @@ pub fn Chart.draw_sung(
   kind = Kind.all.first_where(kind => recording.has_between(kind, start, end))
     else return @draw_bar(edit frame, column, worst.volume(), paint.good)
 
-  written_top = @top + @rows - (@height(worst.chord.volume()) + 4) / 8
+  written_top = @nearest_row(worst.chord.volume())
   sung_top = @row_of(worst.volume())
   var style = paint.fault_style(kind)
 
