@@ -5,14 +5,10 @@ import ./repertoire { Piece }
 import ./score { ticks_per_beat }
 
 // The stage opens `paused`, before the first beat.
-pub type Phase =
-  | menu
-  | paused
-  | singing
-  | review(selected: Size)
-  | asking_to_leave
-  | asking_to_leave_review(selected: Size)
-  | asking_to_quit
+pub type Phase = menu | paused | singing | review(selected: Size)
+
+// What Esc asks before anything is lost. The phase stays as it was until they answer.
+pub type Question = leave_piece | leave_review | quit
 
 // How a key moves through the piece in a pause.
 pub type Move = beat_back | tick_back | tick_on | beat_on
@@ -35,6 +31,7 @@ const lead_in_beats = 4
 
 pub type App {
   pub readonly phase: Phase = :menu,
+  pub readonly question: Question? = none,
   pub readonly piece: Piece = :first_breath,
   pub readonly tempo: Tempo = :steady,
   pub readonly performance: Performance,
@@ -50,16 +47,16 @@ pub type App {
   pub readonly best: Map<(Piece, Tempo), Rating> = Map(),
 }
   claim match @phase {
-    :menu | :asking_to_quit => true
+    :menu => true
     :singing => not @performance.is_over()
-    :paused | :asking_to_leave => not @shown().is_over()
-    :review(selected) | :asking_to_leave_review(selected) => can_review(@performance, selected)
+    :paused => not @shown().is_over()
+    :review(selected) => can_review(@performance, selected)
   }
 
   // What's sung is the chosen piece, at one tempo, so a result can't be put down to another.
-  claim @phase is :menu | :asking_to_quit or @performance.score == @piece.score()
+  claim @phase == :menu or @performance.score == @piece.score()
   claim every method {
-    old @phase == :menu or (@piece, @tempo) == (old @piece, old @tempo)
+    (old self).is_in(:menu) or (@piece, @tempo) == (old @piece, old @tempo)
   }
 
   // Nothing else that the player does can touch the choir, the recording or the best results.
@@ -87,19 +84,20 @@ pub type App {
 
   // Only an answer does anything while a question shows, and no question is asked needlessly.
   claim every pub method except [answer_yes, answer_no] {
-    if old @phase is :asking_to_leave | :asking_to_leave_review(_) | :asking_to_quit {
-      identical(self, old self)
+    if old @question is not none { identical(self, old self) }
+  }
+
+  claim if @question is some(question) {
+    match question {
+      :leave_piece => @phase == :paused and @is_under_way()
+      :leave_review => @phase is :review(_)
+      :quit => @phase == :menu and not @best.is_empty()
     }
   }
 
-  claim if @phase == :asking_to_leave { @is_under_way() }
-  claim if @phase == :asking_to_quit { not @best.is_empty() }
-
   // What they look back at is this very performance, as it was.
   claim if @earlier is some(earlier) {
-    @phase is :paused | :asking_to_leave
-      and earlier.is_earlier_in(@performance)
-      and earlier.now() < @performance.now()
+    @phase == :paused and earlier.is_earlier_in(@performance) and earlier.now() < @performance.now()
   }
 
   // The review that they came from waits for them, unchanged, and they can only rehearse meanwhile.
@@ -127,25 +125,21 @@ spec fn can_review(performance: Performance, selected: Size) -> Bool {
   performance.is_over() and selected < max(performance.recording.incidents.size, 1)
 }
 
-spec fn App.is_on_stage(self) -> Bool { @phase is :paused | :singing | :asking_to_leave }
+spec fn App.is_on_stage(self) -> Bool { @phase is :paused | :singing }
 
 spec fn App.is_under_way(self) -> Bool { @is_on_stage() and @has_sung }
 
 // The performance whose review they're in, or can go back to.
 spec fn App.reviewed(self) -> Performance? {
-  if @phase is :review(_) | :asking_to_leave_review(_) {
-    @performance
-  } else {
-    @came_from?.performance
-  }
+  if @phase is :review(_) { @performance } else { @came_from?.performance }
 }
 
 // They're back in the review that they came from, or else in the menu.
 spec fn has_left(before: App, after: App) -> Bool {
   if before.came_from is some(review) {
-    after.phase == :review(review.selected) and after.performance == review.performance
+    after.is_in(:review(review.selected)) and after.performance == review.performance
   } else {
-    after.phase == :menu
+    after.is_in(:menu)
   }
 }
 
@@ -153,6 +147,14 @@ pub fn App.new() -> App {
   claim result.best.is_empty()
 
   App { performance: Performance.new(Piece.first_breath.score()) }
+}
+
+// Whether they're in this phase, with no question in the way.
+pub fn App.is_in(self, phase: Phase) -> Bool {
+  // The code and its claims both call this, so neither would notice a slip in it.
+  claim result == ((@phase, @question) == (phase, none))
+
+  @phase == phase and @question is none
 }
 
 // What the stage shows.
@@ -171,74 +173,72 @@ pub fn App.cues_to_come(self) -> [Cue] {
 }
 
 pub fn App.select_piece(edit self, step: Int) {
-  if @phase != :menu { return }
+  if not @is_in(:menu) { return }
   @piece = Piece.all[(Int(@piece) + step).floor_mod(Piece.all.size)]
 }
 
 pub fn App.select_tempo(edit self, step: Int) {
-  if @phase != :menu { return }
+  if not @is_in(:menu) { return }
   @tempo = Tempo.all[(Int(@tempo) + step).floor_mod(Tempo.all.size)]
 }
 
 // Goes back a step, but asks first if that would lose anything.
 pub fn App.escape(edit self) -> Outcome {
   // Quitting would lose the piece and the results, so Esc does it just if there are neither.
-  claim (result == :quit) == (old @phase == :menu and (old @best).is_empty())
-  claim match old @phase {
-    :singing => @phase == :paused
-    :paused if (old self).is_under_way() => @phase == :asking_to_leave
-    :paused => has_left(old self, self)
-    :review(selected) => @phase == :asking_to_leave_review(selected)
-    :menu => result == :quit or @phase == :asking_to_quit
-    :asking_to_leave | :asking_to_leave_review(_) | :asking_to_quit => @phase == old @phase
+  claim (result == :quit) == ((old self).is_in(:menu) and (old @best).is_empty())
+  claim if old @question is none {
+    match old @phase {
+      :singing => @is_in(:paused)
+      :paused if (old self).is_under_way() => @question == :leave_piece
+      :paused => has_left(old self, self)
+      :review(_) => @question == :leave_review and @phase == old @phase
+      :menu => result == :quit or @question == :quit
+    }
   }
 
   claim if @is_on_stage() { @earlier == old @earlier }
 
+  if @question is not none { return :carry_on }
   match @phase {
     :singing => @phase = :paused
-    :paused if @has_sung => @phase = :asking_to_leave
+    :paused if @has_sung => @question = :leave_piece
     :paused => @leave_stage()
-    :review(selected) => @phase = :asking_to_leave_review(selected)
+    :review(_) => @question = :leave_review
     :menu if @best.is_empty() => return :quit
-    :menu => @phase = :asking_to_quit
-    :asking_to_leave | :asking_to_leave_review(_) | :asking_to_quit => {}
+    :menu => @question = :quit
   }
 
   :carry_on
 }
 
 pub fn App.answer_yes(edit self) -> Outcome {
-  claim (result == :quit) == (old @phase == :asking_to_quit)
-  claim match old @phase {
-    :asking_to_leave => has_left(old self, self)
-    :asking_to_leave_review(_) => @phase == :menu
-    else => @phase == old @phase
+  claim (result == :quit) == (old @question == :quit)
+  claim match old @question {
+    some(:leave_piece) => has_left(old self, self)
+    some(:leave_review) => @is_in(:menu)
+    some(:quit) | none => identical(self, old self)
   }
 
-  if @phase == :asking_to_leave { @leave_stage() }
-  if @phase is :asking_to_leave_review(_) { @phase = :menu }
-  if @phase == :asking_to_quit { :quit } else { :carry_on }
+  question = @question else return :carry_on
+  match question {
+    :leave_piece => @leave_stage()
+    :leave_review => (@phase, @question) = (:menu, none)
+    :quit => return :quit
+  }
+
+  :carry_on
 }
 
 pub fn App.answer_no(edit self) {
-  claim match old @phase {
-    :asking_to_leave => @phase == :paused
-    :asking_to_leave_review(selected) => @phase == :review(selected)
-    :asking_to_quit => @phase == :menu
-    else => @phase == old @phase
-  }
+  claim identical(self, App { ..old self, question: none })
 
-  claim @earlier == old @earlier
-
-  if @phase == :asking_to_leave { @phase = :paused }
-  if @phase is :asking_to_leave_review(selected) { @phase = :review(selected) }
-  if @phase == :asking_to_quit { @phase = :menu }
+  @question = none
 }
 
 fn App.leave_stage(edit self) {
-  require @phase is :paused | :asking_to_leave
+  require @phase == :paused
 
+  @question = none
   @earlier = none
   @has_sung = false
   if @came_from.take() is some(review) {
@@ -251,8 +251,8 @@ fn App.leave_stage(edit self) {
 
 // Readies a rested choir at the start of the piece.
 pub fn App.take_stage(edit self) {
-  require @phase is :menu | :review(_)
-  claim @phase == :paused and @performance.is_fresh() and @earlier is none and @came_from is none
+  require @phase is :menu | :review(_) and @question is none
+  claim @is_in(:paused) and @performance.is_fresh() and @earlier is none and @came_from is none
 
   @performance = Performance.new(@piece.score())
   @phase = :paused
@@ -260,9 +260,9 @@ pub fn App.take_stage(edit self) {
 
 // Opens the stage from the review, a few beats before the selected incident.
 pub fn App.revisit_incident(edit self) {
-  claim if old @phase is :review(index) {
+  claim if old @phase is :review(index) and old @question is none {
     beat = (@performance.recording.incidents.get(index)?.start else 0) / 10 + 1
-    @phase == :paused
+    @is_in(:paused)
       and @shown().now() == (if beat > 4 { 10 * (beat - 5) } else { 0 })
       and @came_from == ReturnPoint { performance: old @performance, selected: index }
   } else {
@@ -270,6 +270,7 @@ pub fn App.revisit_incident(edit self) {
   }
 
   :review(selected) = @phase else return
+  if @question is not none { return }
   start = @performance.recording.incidents.get(selected)?.start else 0
   @earlier = @performance.back_to(max(start / ticks_per_beat - lead_in_beats, 0) * ticks_per_beat)
   @came_from = ReturnPoint { performance: @performance, selected }
@@ -279,9 +280,9 @@ pub fn App.revisit_incident(edit self) {
 pub fn App.look(edit self, move: Move) {
   // Looking changes nothing but which tick is shown.
   claim identical(self, App { ..old self, earlier: @earlier })
-  claim if @phase != :paused { @earlier == old @earlier }
+  claim if not @is_in(:paused) { @earlier == old @earlier }
 
-  claim if @phase == :paused {
+  claim if @is_in(:paused) {
     from = (old self).shown().now()
     last = if @performance.is_over() { @performance.now() - 1 } else { @performance.now() }
     @shown().now() == match move {
@@ -292,7 +293,7 @@ pub fn App.look(edit self, move: Move) {
     }
   }
 
-  if @phase != :paused { return }
+  if not @is_in(:paused) { return }
 
   // The stage needs a tick to sing, so it can't show the very end of a finished piece.
   furthest = min(@performance.now(), @performance.score.length() - 1)
@@ -311,13 +312,13 @@ fn destination(move: Move, from: Size) -> Int {
 
 // Sings on from the tick that's shown, and drops all that came after it.
 pub fn App.resume(edit self) {
-  claim if old @phase == :paused {
+  claim if (old self).is_in(:paused) {
     @phase == :singing and @performance == (old self).shown()
   } else {
     identical(self, old self)
   }
 
-  if @phase != :paused { return }
+  if not @is_in(:paused) { return }
   if @earlier.take() is some(earlier) { @performance = earlier }
   @phase = :singing
 }
@@ -357,7 +358,7 @@ pub fn App.bring_in(edit self) {
 pub fn App.tick(edit self) {
   claim if old @phase == :singing {
     is_one_tick_on(old @performance, @performance)
-      and @phase == if @performance.is_over() { :review(0) } else { :singing }
+      and @is_in(if @performance.is_over() { :review(0) } else { :singing })
       and @is_under_way() == not @performance.is_over()
   } else {
     identical(self, old self)
@@ -401,7 +402,7 @@ pub fn App.tick(edit self) {
 // Moves through the review's incidents, and round from the last to the first.
 pub fn App.select_incident(edit self, step: Int) {
   count = @performance.recording.incidents.size
-  if @phase is :review(selected) and count > 0 {
+  if @phase is :review(selected) and @question is none and count > 0 {
     @phase = :review((selected + step).floor_mod(count))
   }
 }

@@ -121,7 +121,7 @@ test "a performance with b sets a best result, and b does nothing in the review 
     game.press(key)
     (screen, app) = (game.screen(), game.app)
     game.press("b")
-    expect game.screen() == screen and game.app == app and app.phase == phase
+    expect game.screen() == screen and game.app == app and app.is_in(phase)
     expect screen.contains("100% clean in 36 breaths")
   }
 

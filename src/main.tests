@@ -176,7 +176,7 @@ fn expect_to_wait_for_player(take game: Game) {
   _ = run_on_screen(edit app)
 
   if game.app.phase == :singing { game.press(" ") }
-  expect times_suspended() == 1 and app.phase == game.app.phase
+  expect times_suspended() == 1 and (app.phase, app.question) == (game.app.phase, game.app.question)
   expect app == game.app and last_screen() == game.screen()
 }
 

@@ -40,12 +40,9 @@ pub fn draw(edit frame: Frame, app: App) {
   for tempo in Tempo.all {
     frame.append(" {tempo.name} ", Style { reverse: tempo == app.tempo })
   }
+}
 
-  if app.phase == :asking_to_quit {
-    frame.put(1, frame.rows - 2, "Quit, and lose your best results?", paint.warning)
-    return paint.key_help(edit frame, [("y", "quit"), ("n", "stay")])
-  }
-
+pub fn draw_footer(edit frame: Frame) {
   paint.key_help(edit frame, [
     ("↑↓", "piece"),
     ("←→", "tempo"),

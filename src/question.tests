@@ -32,9 +32,9 @@ fn in_menu_with_a_result() -> Game {
 
 test "before the first tick, Esc pauses, then leaves the piece, and then quits" {
   var game = Game.after_keys("\r {escape}")
-  expect game.app.phase == :paused
+  expect game.app.is_in(:paused)
   game.press(escape)
-  expect game.app.phase == :menu and game.app.best.is_empty() and not game.session.has_quit()
+  expect game.app.is_in(:menu) and game.app.best.is_empty() and not game.session.has_quit()
   game.press(escape)
   expect game.session.has_quit()
 }
@@ -83,7 +83,7 @@ test "Esc asks before it leaves a review, and n goes back to the same fault" {
   expect game.screen() == review and game.app == app
 
   game.press(escape + each("y", "Y"))
-  expect game.app.phase == :menu and not game.session.has_quit()
+  expect game.app.is_in(:menu) and not game.session.has_quit()
   expect game.row_with("First Breath").ends_with("best: 58% clean in 0 breaths")
 }
 

@@ -307,7 +307,7 @@ test "r opens at tick 0 after a flawless performance" {
   game.finish(by_hint)
   expect game.help() == "↑↓ look at each fault   r rehearse   Enter sing it again   Esc menu"
   game.press("r")
-  expect game.app.phase == :paused and game.tick_shown() == 0
+  expect game.app.is_in(:paused) and game.tick_shown() == 0
 }
 
 test "a fresh performance from a review leads back to the menu" {
@@ -315,7 +315,7 @@ test "a fresh performance from a review leads back to the menu" {
   game.press("r{escape}\r")
   expect game.help() == "Space sing   Esc menu"
   game.press(escape)
-  expect game.app.phase == :menu
+  expect game.app.is_in(:menu)
 }
 
 test "r works only in a review that shows, and the keys for ticks only in a pause" {

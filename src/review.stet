@@ -33,13 +33,9 @@ pub fn draw(edit frame: Frame, app: App, selected: Size) {
   draw_marks(edit frame, marks_top, recording, recording.incidents.get(selected))
   draw_beats(edit frame, axis_row, recording.samples.size)
   draw_incidents(edit frame, axis_row + 2, recording, selected)
+}
 
-  if app.phase is :asking_to_leave_review(_) {
-    // A full page of incidents reaches this row, so the question has to cover all of it.
-    frame.put(1, frame.rows - 2, "Leave this review?".pad_end(frame.columns), paint.warning)
-    return paint.key_help(edit frame, [("y", "leave"), ("n", "stay")])
-  }
-
+pub fn draw_footer(edit frame: Frame) {
   paint.key_help(edit frame, [
     ("↑↓", "look at each fault"),
     ("r", "rehearse"),

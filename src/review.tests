@@ -93,16 +93,16 @@ test "the review steps through every incident" {
     game.press(down)
   }
 
-  expect game.app.phase == :review(0)
+  expect game.app.is_in(:review(0))
   game.press(up)
-  expect game.app.phase == :review(incidents.size - 1)
+  expect game.app.is_in(:review(incidents.size - 1))
 }
 
 test "left and right step through the review too" {
   var game = Game.on_stage()
   game.finish(_ => none)
   game.press("{right}{right}{left}")
-  expect game.app.phase == :review(1)
+  expect game.app.is_in(:review(1))
 }
 
 test "late cues leave the review alone, and Enter starts afresh" {
@@ -110,7 +110,7 @@ test "late cues leave the review alone, and Enter starts afresh" {
   start = game.screen()
   game.finish(_ => none)
   game.press("123qweasdzxc ")
-  expect game.app.phase == :review(0) and not game.session.has_quit()
+  expect game.app.is_in(:review(0)) and not game.session.has_quit()
   game.press("\r")
   expect game.screen() == start
 }

@@ -17,11 +17,20 @@ const alert_ticks = 20
 
 const written_style = Style { color: :numbered(60) }
 
+fn chart_in(frame: Frame) -> Chart {
+  Chart { top: 1, rows: min(frame.rows - roster.rows - 3, max_chart_rows) }
+}
+
+// A message stays just under the choir, however tall the window is.
+pub fn message_row(frame: Frame) -> Int {
+  chart = chart_in(frame)
+  chart.top + chart.rows + roster.rows
+}
+
 pub fn draw(edit frame: Frame, app: App) {
   performance = app.shown()
-  chart = Chart { top: 1, rows: min(frame.rows - roster.rows - 3, max_chart_rows) }
+  chart = chart_in(frame)
   choir_top = chart.top + chart.rows
-  message_row = choir_top + roster.rows
 
   frame.put(1, 0, app.piece.title, paint.strong)
   frame.append("  {100 * performance.now() / performance.score.length()}%", paint.faint)
@@ -32,24 +41,19 @@ pub fn draw(edit frame: Frame, app: App) {
   draw_markings(edit frame, choir_top, performance)
   roster.draw(edit frame, choir_top, performance.choir, performance.score.chords[performance.now()])
   lanes.draw(edit frame, choir_top, performance, app.cues_to_come())
-  for row in chart.top..message_row { frame.put(now_column - 1, row, "┃", paint.plain) }
-
-  if app.phase == :asking_to_leave {
-    frame.put(1, message_row, "Leave this piece?", paint.warning)
-    paint.key_help(edit frame, [("y", "leave"), ("n", "stay")])
-  } else if app.phase == :paused {
-    draw_pause(edit frame, message_row, app)
-  } else {
-    draw_alert(edit frame, message_row, performance.recording)
-    paint.key_help(edit frame, [
-      ("123 qwe asd zxc", "cue a breath"),
-      ("b", "bring in"),
-      ("Space", "pause"),
-    ])
-  }
+  for row in chart.top..message_row(frame) { frame.put(now_column - 1, row, "┃", paint.plain) }
 }
 
-fn draw_pause(edit frame: Frame, row: Int, app: App) {
+pub fn draw_singing_footer(edit frame: Frame, recording: Recording) {
+  draw_alert(edit frame, message_row(frame), recording)
+  paint.key_help(edit frame, [
+    ("123 qwe asd zxc", "cue a breath"),
+    ("b", "bring in"),
+    ("Space", "pause"),
+  ])
+}
+
+pub fn draw_paused_footer(edit frame: Frame, app: App) {
   is_at_start = app.performance.now() == 0
   (message, action) = if app.earlier is not none {
     ("Singing on from here will be a rehearsal, and sets no best result.", "rehearse from here")
@@ -57,7 +61,7 @@ fn draw_pause(edit frame: Frame, row: Int, app: App) {
     (if is_at_start { app.piece.hint } else { "Paused." }, "sing")
   }
 
-  frame.put(1, row, message, paint.warning)
+  frame.put(1, message_row(frame), message, paint.warning)
   var keys: List<(Str, Str)> = [("Space", action)]
   if not is_at_start { keys.extend([("←→", "look by beats"), (", .", "by ticks")]) }
   keys.push(("Esc", if app.came_from is none { "menu" } else { "review" }))

@@ -1,5 +1,5 @@
 import ./game { Game, escape }
-import ./screen { message_row }
+import ./screen
 
 test "the alert explains the worst recent fault, and the newest if two are as bad" {
   (later_cues, message) = each(("qwe", "Hole in E4"), ("qw", "Hole in C5"))
@@ -7,7 +7,7 @@ test "the alert explains the worst recent fault, and the newest if two are as ba
   game.wait(3)
   game.press(later_cues)
   game.wait(3)
-  expect game.screen().lines()[message_row].starts_with(" {message}")
+  expect game.screen().lines()[screen.message_row].starts_with(" {message}")
 }
 
 test "the alert stays for two seconds after a fault ends" {

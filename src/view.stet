@@ -1,8 +1,10 @@
 // Which screen is shown, and what each key does.
 import extra/term_ui as ui
+import extra/tui { Frame }
 import ./app { App }
 import ./chord { seats }
 import ./menu
+import ./question
 import ./review
 import ./roster
 import ./stage
@@ -28,23 +30,43 @@ pub fn show(edit app: App) {
       return
     }
 
-    match app.phase {
-      :menu => menu_keys(edit app)
-      :paused => paused_keys(edit app)
-      :singing => singing_keys(edit app)
-      :review(_) => review_keys(edit app)
-      :asking_to_leave | :asking_to_leave_review(_) | :asking_to_quit => question_keys(edit app)
-    }
-
-    if ui.is_pressed(:escape) and app.escape() == :quit { ui.quit() }
-
-    ui.canvas((edit frame) => match app.phase {
-      :menu | :asking_to_quit => menu.draw(edit frame, app)
-      :paused | :singing | :asking_to_leave => stage.draw(edit frame, app)
-      :review(selected) | :asking_to_leave_review(selected) =>
-        review.draw(edit frame, app, selected)
+    handle_keys(edit app)
+    ui.canvas((edit frame) => {
+      draw_screen(edit frame, app)
+      draw_footer(edit frame, app)
     })
   })
+}
+
+fn draw_screen(edit frame: Frame, app: App) {
+  match app.phase {
+    :menu => menu.draw(edit frame, app)
+    :paused | :singing => stage.draw(edit frame, app)
+    :review(selected) => review.draw(edit frame, app, selected)
+  }
+}
+
+// The footer has any message, and help on the keys that work.
+fn draw_footer(edit frame: Frame, app: App) {
+  if app.question is some(asked) { return question.draw(edit frame, asked) }
+  match app.phase {
+    :menu => menu.draw_footer(edit frame)
+    :paused => stage.draw_paused_footer(edit frame, app)
+    :singing => stage.draw_singing_footer(edit frame, app.performance.recording)
+    :review(_) => review.draw_footer(edit frame)
+  }
+}
+
+fn handle_keys(edit app: App) {
+  match app.phase {
+    _ if app.question is not none => question_keys(edit app)
+    :menu => menu_keys(edit app)
+    :paused => paused_keys(edit app)
+    :singing => singing_keys(edit app)
+    :review(_) => review_keys(edit app)
+  }
+
+  if ui.is_pressed(:escape) and app.escape() == :quit { ui.quit() }
 }
 
 fn menu_keys(edit app: App) {

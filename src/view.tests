@@ -33,7 +33,7 @@ test "a window that's too small pauses the piece" {
   game.wait(3)
   game.session.resize((80, 24))
   game.wait(3)
-  expect game.app.phase == :paused and game.app.performance.now() == 0
+  expect game.app.is_in(:paused) and game.app.performance.now() == 0
 }
 
 test "any piece can be chosen, and sung flawlessly by its keys" {
@@ -93,5 +93,5 @@ test "no keys or window sizes can crash the game" (actions: List<Action>) {
 }
 
 test "Space or Enter takes the stage, and either starts the singing" {
-  expect Game.after_keys(each(" ", "\r") + each(" ", "\r")).app.phase == :singing
+  expect Game.after_keys(each(" ", "\r") + each(" ", "\r")).app.is_in(:singing)
 }
