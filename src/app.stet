@@ -1,6 +1,5 @@
 // Where the player is in the game, and what they can do there.
-import ./chord { Seat }
-import ./performance { Cue, Performance, Rating, has_brought_in, is_cued, is_one_tick_on }
+import ./performance { Cue, Performance, Rating, Signal, is_cued, is_one_tick_on }
 import ./repertoire { Piece }
 import ./score { ticks_per_beat }
 
@@ -60,7 +59,7 @@ pub type App {
   }
 
   // Nothing else that the player does can touch the choir, the recording or the best results.
-  claim every pub method except [take_stage, resume, cue, bring_in, tick] {
+  claim every pub method except [take_stage, resume, cue, tick] {
     @performance == old @performance or (old @came_from is not none and has_left(old self, self))
   }
 
@@ -327,32 +326,22 @@ pub fn App.pause(edit self) {
   if @phase == :singing { @phase = :paused }
 }
 
-pub fn App.cue(edit self, seat: Seat) {
+pub fn App.cue(edit self, signal: Signal) {
   claim if old @phase == :singing {
-    is_cued(old @performance, seat, @performance)
+    is_cued(old @performance, signal, @performance)
   } else {
     identical(self, old self)
   }
 
-  if @phase == :singing { @performance.cue(seat) }
-}
-
-pub fn App.bring_in(edit self) {
-  claim if old @phase == :singing {
-    has_brought_in(old @performance, @performance)
-  } else {
-    identical(self, old self)
-  }
-
-  // Nobody gains or loses air by it, or escapes a gasp, and the count of breaths stays as it was.
+  // Nobody gains or loses air by a cue, or escapes a gasp.
   claim every seat, was in (old @performance).choir.singers {
     singer = @performance.choir.singers[seat]
     singer.air == was.air and (was.activity is not :gasping(_) or singer.activity == was.activity)
   }
 
-  claim @performance.breaths() == (old @performance).breaths()
+  claim if signal == :bring_in { @performance.breaths() == (old @performance).breaths() }
 
-  if @phase == :singing { @performance.bring_in() }
+  if @phase == :singing { @performance.cue(signal) }
 }
 
 pub fn App.tick(edit self) {

@@ -142,7 +142,7 @@ test "every lurch of a real performance gives its cause" (piece: Piece, cues: Li
       performance.advance()
     }
 
-    performance.cue(seat)
+    performance.cue(:breathe(seat))
   }
 
   while not performance.is_over() { performance.advance() }

@@ -29,13 +29,8 @@ test "after any cues, the plain model gasps just where it was forecast" (
   chords = performance.score.chords
   for tick in 0..min(cues.size * pace + rest, chords.size) {
     if tick % pace == 0 and cues.get(tick / pace) is some(signal) {
-      if signal is :breathe(seat) {
-        performance.cue(seat)
-        model.cue(seat)
-      } else {
-        performance.bring_in()
-        model.bring_in()
-      }
+      performance.cue(signal)
+      model.cue(signal)
     }
 
     performance.advance()

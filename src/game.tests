@@ -110,7 +110,7 @@ pub fn Game.wait(edit self, ticks: Size) {
 pub fn Game.skip(edit self, ticks: Size, player: fn(Performance) -> Seat?) {
   for _ in 0..ticks {
     if @app.phase != :singing { return }
-    if player(@app.performance) is some(seat) { @app.cue(seat) }
+    if player(@app.performance) is some(seat) { @app.cue(:breathe(seat)) }
     @app.tick()
   }
 }

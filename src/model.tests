@@ -1,5 +1,6 @@
 // A plain choir for the tests, written from NOTES.md. It must share no logic with the real one.
 import ./chord { Chord, Seat }
+import ./performance { Signal }
 import ./singer { Voice }
 
 const capacities = [1100, 1000, 1200, 1200, 1300, 1100, 1100, 1300, 1200, 1300, 1200, 1400]
@@ -12,13 +13,17 @@ pub data Model { singers: List<Lungs>, breaths: Int = 0 }
 
 pub fn Model.new() -> Model { Model { singers: capacities.map(air => Lungs { air }) } }
 
-pub fn Model.cue(edit self, seat: Seat) {
+pub fn Model.cue(edit self, signal: Signal) {
+  if signal is :breathe(seat) { @breathe(seat) } else { @bring_in() }
+}
+
+fn Model.breathe(edit self, seat: Seat) {
   if @singers[seat].ticks_away > 0 { return }
   @singers[seat] = Lungs { air: @singers[seat].air, ticks_away: 12 }
   @breaths += 1
 }
 
-pub fn Model.bring_in(edit self) {
+fn Model.bring_in(edit self) {
   for edit lungs in @singers {
     if lungs.ticks_away > 0 and not lungs.is_gasping { lungs = Lungs { air: lungs.air } }
   }

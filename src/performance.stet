@@ -85,41 +85,32 @@ pub fn Performance.is_over(self) -> Bool {
   @now() == @score.length()
 }
 
-// A cue takes no time, and is kept just if it starts a breath.
-pub spec fn is_cued(before: Performance, seat: Seat, after: Performance) -> Bool {
-  starts_breath = before.choir.singers[seat].activity is :singing(_)
-  cue = Cue { tick: before.now(), signal: :breathe(seat) }
-  cues_seat(before.choir, seat, after.choir)
-    and after.cues == (if starts_breath { before.cues + [cue] } else { before.cues })
+// A cue takes no time, and is kept just if it starts a breath or cuts one short.
+pub spec fn is_cued(before: Performance, signal: Signal, after: Performance) -> Bool {
+  is_obeyed = match signal {
+    :breathe(seat) => cues_seat(before.choir, seat, after.choir)
+    :bring_in => brings_all_in(before.choir, after.choir)
+  }
+
+  cue = Cue { tick: before.now(), signal }
+  is_obeyed
+    and after.cues == (if heeds(before.choir, signal) { before.cues + [cue] } else { before.cues })
     and after.recording == before.recording
     and after.is_rehearsal == before.is_rehearsal
     and after.score == before.score
 }
 
-pub fn Performance.cue(edit self, seat: Seat) {
-  claim is_cued(old self, seat, self)
+pub fn Performance.cue(edit self, signal: Signal) {
+  claim is_cued(old self, signal, self)
 
-  if @choir.singers[seat].is_singing() { @cues.push(Cue { tick: @now(), signal: :breathe(seat) }) }
-  @choir.cue(seat)
-}
+  cue = Cue { tick: @now(), signal }
+  match signal {
+    :breathe(seat) if @choir.singers[seat].is_singing() => @choir.cue(seat)
+    :bring_in if @choir.singers.any(singer => singer.is_breathing()) => @choir.bring_in()
+    :breathe(_) | :bring_in => return
+  }
 
-// Bringing the singers in takes no time, and is kept just if it cuts a breath short.
-pub spec fn has_brought_in(before: Performance, after: Performance) -> Bool {
-  cue = Cue { tick: before.now(), signal: :bring_in }
-  brings_all_in(before.choir, after.choir)
-    and after.cues
-      == (if heeds(before.choir, :bring_in) { before.cues + [cue] } else { before.cues })
-    and after.recording == before.recording
-    and after.is_rehearsal == before.is_rehearsal
-    and after.score == before.score
-}
-
-pub fn Performance.bring_in(edit self) {
-  claim has_brought_in(old self, self)
-
-  if not @choir.singers.any(singer => singer.is_breathing()) { return }
-  @cues.push(Cue { tick: @now(), signal: :bring_in })
-  @choir.bring_in()
+  @cues.push(cue)
 }
 
 // The choir has sung one tick by the rules, and just that has been added to the recording.
@@ -166,10 +157,7 @@ pub fn Performance.back_to(self, tick: Size) -> Performance {
 
     if cue.tick >= tick { break }
     earlier.advance_to(cue.tick)
-    match cue.signal {
-      :breathe(seat) => earlier.cue(seat)
-      :bring_in => earlier.bring_in()
-    }
+    earlier.cue(cue.signal)
   }
 
   earlier.advance_to(tick)

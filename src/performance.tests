@@ -4,10 +4,10 @@ import ./repertoire { Piece }
 
 test "gasps and ignored cues don't count as breaths" {
   var performance = Performance.new(Piece.first_breath.score())
-  performance.cue(0)
-  performance.cue(0)
+  performance.cue(:breathe(0))
+  performance.cue(:breathe(0))
   while not performance.is_over() {
-    if performance.choir.singers[1].activity is :gasping(_) { performance.cue(1) }
+    if performance.choir.singers[1].activity is :gasping(_) { performance.cue(:breathe(1)) }
     performance.advance()
   }
 
@@ -16,10 +16,10 @@ test "gasps and ignored cues don't count as breaths" {
 
 test "bringing the singers in is kept just if it cuts a breath short, and counts as no breath" {
   var performance = Performance.new(Piece.first_breath.score())
-  performance.bring_in()
-  performance.cue(0)
-  performance.bring_in()
-  performance.bring_in()
+  performance.cue(:bring_in)
+  performance.cue(:breathe(0))
+  performance.cue(:bring_in)
+  performance.cue(:bring_in)
   expect performance.cues.map(cue => cue.signal) == [:breathe(0), :bring_in]
   expect performance.breaths() == 1
 }
@@ -42,20 +42,16 @@ test "with breaths alone, each piece is sung and scored as it always was" {
   )
   var performance = Performance.new(piece.score())
   while not performance.is_over() {
-    if hint.next_cue(performance, ticks_per_key: 13) is some(seat) { performance.cue(seat) }
+    if hint.next_cue(performance, ticks_per_key: 13) is some(seat) {
+      performance.cue(:breathe(seat))
+    }
+
     performance.advance()
   }
 
   expect performance.rating().summary() == summary
   expect performance.recording.incidents.size == faults
   expect performance.recording.samples.sum(sample => sample.volume()) == total_volume
-}
-
-fn Performance.give(edit self, signal: Signal) {
-  match signal {
-    :breathe(seat) => @cue(seat)
-    :bring_in => @bring_in()
-  }
 }
 
 // The cues go round and round, so some singers breathe often and the rest run out.
@@ -71,8 +67,8 @@ test "a whole performance agrees with a plain model" (
     if tick % pace == 0 and not cues.is_empty() {
       for signal in cues[tick / pace % cues.size] {
         if signal == :bring_in and not brings_in { continue }
-        performance.give(signal)
-        if signal is :breathe(seat) { model.cue(seat) } else { model.bring_in() }
+        performance.cue(signal)
+        model.cue(signal)
       }
     }
 
@@ -96,7 +92,7 @@ test "going back gives the performance as it was, before that tick's own cues" (
   for tick in 0..performance.score.length() {
     if tick == back { then = performance }
     if tick % pace == 0 and not cues.is_empty() {
-      for signal in cues[tick / pace % cues.size] { performance.give(signal) }
+      for signal in cues[tick / pace % cues.size] { performance.cue(signal) }
     }
 
     performance.advance()
@@ -105,14 +101,18 @@ test "going back gives the performance as it was, before that tick's own cues" (
   expect performance.back_to(back) == Performance { ..then, is_rehearsal: true }
 }
 
-test "going back keeps a cue just if it came before that tick, and started a breath" {
+test "going back keeps the earlier cues that started a breath or cut one short, and no others" {
   var performance = Performance.new(Piece.first_breath.score())
-  for seat in [Seat(0), 0, 1] {
-    performance.cue(seat)
+  for signal in [Signal.breathe(0), :breathe(0), :breathe(1), :bring_in, :bring_in] {
+    performance.cue(signal)
     performance.advance()
   }
 
-  (tick, kept) = each((0, 0), (1, 1), (2, 1), (3, 2))
-  cues = [Cue { tick: 0, signal: :breathe(0) }, Cue { tick: 2, signal: :breathe(1) }]
+  (tick, kept) = each((0, 0), (1, 1), (2, 1), (3, 2), (4, 3), (5, 3))
+  cues = [
+    Cue { tick: 0, signal: :breathe(0) },
+    Cue { tick: 2, signal: :breathe(1) },
+    Cue { tick: 3, signal: :bring_in },
+  ]
   expect performance.back_to(tick).cues == cues[..kept]
 }

@@ -332,19 +332,12 @@ test "r works only in a review that shows, and the keys for ticks only in a paus
 // Every cue that a player has typed, whether or not it did anything.
 data Typed { tick: Int, signal: Signal }
 
-fn give(edit app: App, signal: Signal) {
-  match signal {
-    :breathe(seat) => app.cue(seat)
-    :bring_in => app.bring_in()
-  }
-}
-
 // Types these keys at their ticks, and pauses at `end` or reaches the review, without going back.
 fn unbroken(piece: Piece, typed: [Typed], end: Int) -> Game {
   var game = Game.singing(piece)
   for tick in 0..=end {
     for key in typed {
-      if key.tick == tick { give(edit game.app, key.signal) }
+      if key.tick == tick { game.app.cue(key.signal) }
     }
 
     if tick < end { game.app.tick() }
@@ -394,7 +387,7 @@ test "however often they go back, it's one unbroken performance with the kept cu
       game.skip(gap, _ => none)
       now = min(now + gap, length)
       if now == length { break }
-      give(edit game.app, signal)
+      game.app.cue(signal)
       typed.push(Typed { tick: now, signal })
     }
 

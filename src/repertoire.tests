@@ -7,7 +7,7 @@ import ./recording { Incident }
 fn incidents_in(piece: Piece, player: fn(Performance) -> Seat?) -> List<Incident> {
   var performance = Performance.new(piece.score())
   while not performance.is_over() {
-    if player(performance) is some(seat) { performance.cue(seat) }
+    if player(performance) is some(seat) { performance.cue(:breathe(seat)) }
     performance.advance()
   }
 

@@ -81,7 +81,7 @@ test "the cover that's shown is just the extra air that the notes beside it go o
   var game = Game.singing(each(Piece.all))
   while game.app.phase == :singing {
     if is_conducted and conductor.next_cue(game.app.performance) is some(seat) {
-      game.app.cue(seat)
+      game.app.cue(:breathe(seat))
     }
 
     screen = game.screen()

@@ -87,10 +87,10 @@ fn paused_keys(edit app: App) {
 
 fn singing_keys(edit app: App) {
   for seat in seats {
-    if is_typed(roster.keys[seat]) { app.cue(seat) }
+    if is_typed(roster.keys[seat]) { app.cue(:breathe(seat)) }
   }
 
-  if is_typed('b') { app.bring_in() }
+  if is_typed('b') { app.cue(:bring_in) }
   if ui.is_pressed(:char(' ')) { app.pause() }
   if ui.every("tick", app.tempo.tick) { app.tick() }
 }
