@@ -368,23 +368,25 @@ pub fn App.tick(edit self) {
     }
   }
 
-  // Nobody loses a result that they've earned.
-  claim every key, was in old @best {
-    @best.get(key) is some(best) and best.percent_clean >= was.percent_clean
-  }
-
   if @phase != :singing { return }
+  @advance()
+  if @performance.is_over() and not @performance.is_rehearsal {
+    keep_best(edit @best, (@piece, @tempo), @performance.rating())
+  }
+}
+
+// Sings a tick. The last one opens the review in the same step, because App's claims allow no stage
+// with nothing left to sing.
+fn App.advance(edit self) {
+  require @phase == :singing
+
   @performance.advance()
-  @has_sung = true
-  if not @performance.is_over() { return }
+  @has_sung = not @performance.is_over()
+  if @performance.is_over() { (@phase, @came_from) = (:review(0), none) }
+}
 
-  @has_sung = false
-  @came_from = none
-  @phase = :review(0)
-  if @performance.is_rehearsal { return }
-
-  rating = @performance.rating()
-  edit best = @best.get_or_insert((@piece, @tempo), rating)
+fn keep_best(edit results: Map<(Piece, Tempo), Rating>, key: (Piece, Tempo), rating: Rating) {
+  edit best = results.get_or_insert(key, rating)
   if rating.beats(best) { best = rating }
 }
 
