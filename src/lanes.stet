@@ -1,5 +1,6 @@
 // The right of the stage: each singer's line of the score, which scrolls toward them.
 import extra/tui { Frame, Style }
+import ./choir { Choir }
 import ./chord { Chord, Seat, seats, singer_count }
 import ./forecast
 import ./paint
@@ -20,20 +21,41 @@ pub fn column_of(tick: Size, now: Size) -> Int {
   now_column + tick / ticks_per_column - now / ticks_per_column
 }
 
+// Each layer hides those before it. A label interrupts its line, and a `v` goes over a label so
+// that every cue shows. The × is on top, since whatever covered it would scroll along with it, and
+// hide it until it was too late.
 pub fn draw(edit frame: Frame, top: Int, performance: Performance, cues_to_come: [Cue]) {
   now = performance.now()
   ahead = performance.score.chords[now..].first_items(frame.columns * ticks_per_column)
   gasps = forecast.next_gasps(performance)
+
+  draw_lines(edit frame, top, now, ahead, performance.choir, gasps)
+  draw_labels(edit frame, top, now, ahead)
+  draw_cues(edit frame, top, now, cues_to_come)
+  draw_gasps(edit frame, top, now, gasps)
+}
+
+fn draw_lines(
+  edit frame: Frame,
+  top: Int,
+  now: Size,
+  ahead: [Chord],
+  choir: Choir,
+  gasps: [Size?; singer_count],
+) {
   for seat in seats {
     row = top + roster.row_of(seat)
     for offset, chord in ahead {
-      is_away = offset < performance.choir.singers[seat].ticks_away()
+      is_away = offset < choir.singers[seat].ticks_away()
       is_out_of_air = gasps[seat] is some(gasp) and now + offset >= gasp
       (glyph, style) = lane_cell(is_away, is_out_of_air, note_style(chord, seat))
       frame.put(column_of(now + offset, now), row, glyph, style)
     }
   }
+}
 
+// Names the notes wherever they change, and those that are being sung beside the singers.
+fn draw_labels(edit frame: Frame, top: Int, now: Size, ahead: [Chord]) {
   for offset in 1..ahead.size {
     if ahead[offset].notes != ahead[offset - 1].notes {
       draw_notes(edit frame, column_of(now + offset, now), top, ahead[offset], solo_label: " solo")
@@ -41,14 +63,17 @@ pub fn draw(edit frame: Frame, top: Int, performance: Performance, cues_to_come:
   }
 
   draw_notes(edit frame, note_column, top, ahead[0], solo_label: "")
+}
 
-  for cue in cues_to_come {
+fn draw_cues(edit frame: Frame, top: Int, now: Size, cues: [Cue]) {
+  for cue in cues {
     if cue.signal is :breathe(seat) {
       frame.put(column_of(cue.tick, now), top + roster.row_of(seat), "v", cue_style)
     }
   }
+}
 
-  // These come last. A label scrolls along with a ×, and so would hide it until it was too late.
+fn draw_gasps(edit frame: Frame, top: Int, now: Size, gasps: [Size?; singer_count]) {
   for seat in seats {
     if gasps[seat] is some(gasp) {
       frame.put(column_of(gasp, now), top + roster.row_of(seat), "×", paint.alarm)
