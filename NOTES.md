@@ -18,9 +18,10 @@ These are the ones that neither SPEC.md nor README.md gives.
 
 ### Singing
 - A tick lasts 160, 100 or 75 ms, by the tempo, which changes nothing else.
-- Lungs hold 1,000 to 1,400 units, by the singer. Singing costs from 4 units a tick at pp to 14 at ff.
-- A whole breath takes 12 ticks, however much air is left. The singer's own key is ignored during it, and so is any cue during a pause.
-- Keys in one tick act in the order that they were pressed. A breath that's cut short counts as one, even in the tick that it was cued.
+- Lungs hold 1,000 to 1,400 units, by the singer, and start full. Singing costs from 4 units a tick at pp to 14 at ff.
+- A whole breath takes 12 ticks, however much air is left, and a gasp takes 24. The singer's own key is ignored during either, and so is any cue during a pause.
+- Keys in one tick act in the order that they were pressed.
+- A singer who is brought in starts their cover from nothing, and can at once be cued again. Their breath still counts as one, even in the tick that it was cued. `b` counts as none, and doesn't rule out a best result.
 - The sound that's missing from a note is shared evenly among those who still hold it. Odd units go to those who are highest on the screen.
 - A singer's cover grows by one unit a tick, up to twice the written level and never past 20 in all. It stops at once when the gap closes. So breaths that start together, or that span a division, can cause a lurch.
 - Every piece ends, and no fault ends it early.
@@ -28,6 +29,7 @@ These are the ones that neither SPEC.md nor README.md gives.
 ### What the screens show
 - The score says "divide" wherever the chord gains notes, or two singers of one section stop sharing a note. Otherwise it says "join" if the chord loses notes.
 - A singer's key lights up when they're singing with less than 400 units, and their gauge turns red below 200.
+- For a singer who is gasping, the × marks the gasp after this one. Someone whose air would last to the end of the piece's last tick has no ×.
 - The line after a × is dashed. A `v` is drawn over a note's label, and a × over both, so it's never hidden.
 - A fault that carries on from one tick to the next, on the same note, is counted once.
 - A lurch is described at its worst tick, which is the first if several have the same percentage. Those who breathe or gasp in it are "away", and the others who sing less than is written are "short of air". A count of 0 is left out. The stage uses the same words as the review, for the worst tick so far.
@@ -36,6 +38,7 @@ These are the ones that neither SPEC.md nor README.md gives.
 ### Looking back
 - Left and Right move to the nearest start of a beat. Looking stops at tick 0 and at the furthest tick reached, or in a finished piece with one tick left to sing. The key help offers it once there's another tick to look at.
 - The furthest tick shows the pause as it was left, with its own cues, which have a `v` at any earlier tick. The last tick of a finished piece counts as an earlier one.
+- A `b` is one of its tick's cues, but has no mark, and a breath that it cut short keeps its `v`. The × ignores the cues that are still to come.
 - `r` opens the stage at the start of a beat, or at tick 0 if the fault is in the first four beats or there's no fault.
 - Singing on drops the cues of the tick that's shown too. It makes a rehearsal even from tick 0, and the stage then says so at whichever tick it shows.
 - A rehearsal's review counts only the breaths that were kept or are new, and takes the place of the review that it came from.

@@ -1,4 +1,4 @@
-// A plain choir for the tests, written from NOTES.md. It must share no logic with the real one.
+// A plain choir for the tests, written from the rules. It must share no logic with the real one.
 import ./chord { Chord, Seat }
 import ./performance { Signal }
 import ./singer { Voice }

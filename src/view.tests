@@ -1,6 +1,6 @@
 // These tests are of the keys, the tempo and the window. Each screen's tests are beside its module.
 import ./conductor
-import ./game { Game, down, escape, left, right }
+import ./game { Game, down, escape, left, review_question, right }
 import ./hint
 import ./repertoire { Piece }
 
@@ -94,4 +94,32 @@ test "no keys or window sizes can crash the game" (actions: List<Action>) {
 
 test "Space or Enter takes the stage, and either starts the singing" {
   expect Game.after_keys(each(" ", "\r") + each(" ", "\r")).app.is_in(:singing)
+}
+
+test "the first game in README.md runs as shown" {
+  var game = Game.on_stage()
+  expect game.screen().contains("[1] Ada  ▆▆▆▆▆▆▆▆▆▆▆           ╭C5┃━━━━━━━━━━━━━━━━━━━━")
+  game.press(" ")
+  game.sing_to(210)
+  expect game.message() == "Scramble on C5: Bea gasped"
+
+  game.sing_to(360)
+  expect game.row_with("58% clean in 0 breaths").ends_with("The front row looks worried.")
+  expect game.screen().lines()[16..20].map(line => line.trim()) == [
+    "Fault 1 of 24",
+    "! beat 21  Scramble on C5: Ada, Bea gasped",
+    "! beat 23  Scramble on B4: Ada, Bea gasped",
+    "▼ beat 23  Lurch to 80% volume, with 4 singers away",
+  ]
+
+  game.press("{down}\r ")
+  game.finish(performance => hint.next_cue(performance, ticks_per_key: 10))
+  expect game.row_with("100% clean in 36 breaths").ends_with("Seamless. Nobody heard a breath.")
+
+  game.press(escape)
+  expect game.message() == review_question
+  game.press("y")
+  expect game.row_with("First Breath").ends_with("best: 100% clean in 36 breaths")
+  game.press("{escape}y")
+  expect game.session.has_quit()
 }
